@@ -55,3 +55,6 @@ The logger ends its current block before it writes an event or a calibration.
 | P | The power was cut | None |
 | O | The power came back on | None |
 | R | A probe was replaced, which ends its calibration | At offset 10, the probe, 1 to 8 |
+
+## Trips
+A trip begins at a header, or at an intact page whose trip number differs from the one before, since its header may have been damaged. A damaged page goes with the trip before it, or with the first trip if there's none.
