@@ -29,6 +29,15 @@ pub data Block {
   readings: List<Reading>,
 } where 1 <= readings.size <= max_block_readings, readings.size % probe_count == 0
 
+pub fn Block.row_count(self) -> Size { @readings.size / @probe_count }
+pub fn Block.interval(self) -> Duration { Duration.from_seconds(@interval_seconds) }
+
+pub fn Block.reading(self, row: Size, column: Size) -> Reading {
+  require row < @row_count(), column < @probe_count
+
+  @readings[row * @probe_count + column]
+}
+
 pub type Body =
   | header(Header)
   | calibration(Probe, Calibration)

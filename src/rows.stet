@@ -1,0 +1,96 @@
+// Turns a trip's pages into rows of calibrated temperatures.
+must not panic
+
+import ./calibration { Calibration, Value, value_of }
+import ./pages { Block, Page, Probe, max_probes }
+
+// Every probe's value at one time. `page` is the position of the row's block within its trip.
+pub data Row { page: Size, time: Moment, values: List<Value> }
+
+pub fn Row.value(self, probe: Probe) -> Value {
+  if probe <= @values.size { @values[probe - 1] } else { :not_fitted }
+}
+
+pub fn calibrate(trip: [Page]) -> List<Row> {
+  claim every row in result { is_from_intact_block(row, trip) }
+  claim result.size == trip.sum(page => rows_in(page))
+
+  var rows = List<Row>()
+  var current: [Calibration?; max_probes] = [none; max_probes]
+  for position, page in trip {
+    invariant every column in 0..max_probes {
+      current[column] == latest_calibration(trip[..position], column + 1)
+    }
+
+    invariant every row in rows { is_from_intact_block(row, trip) }
+    invariant rows.size == trip[..position].sum(earlier => rows_in(earlier))
+
+    :intact(record) = page else continue
+    match record.body {
+      :calibration(probe, correction) => current[probe - 1] = correction
+      :probe_replaced(probe) => current[probe - 1] = none
+      :block(block) => for index in 0..block.row_count() {
+        invariant every row in rows { is_from_intact_block(row, trip) }
+        invariant rows.size == trip[..position].sum(earlier => rows_in(earlier)) + index
+
+        time = record.time() + block.interval() * index
+        next = Row { page: position, time, values: row_values(block, index, current) }
+        prove is_from_intact_block(next, trip)
+        rows.push(next)
+      }
+      :header(_) | :power_cut | :power_restored => {}
+    }
+  }
+
+  rows
+}
+
+fn row_values(block: Block, index: Size, current: [Calibration?; max_probes]) -> List<Value> {
+  require index < block.row_count()
+
+  List.filled_by(block.probe_count, column => {
+    is_named = current[column]?.number == block.calibration_numbers[column]
+    value_of(block.reading(index, column), if is_named { current[column] } else { none })
+  })
+}
+
+spec fn rows_in(page: Page) -> Int {
+  if page is :intact(record) and record.body is :block(block) { block.row_count() } else { 0 }
+}
+
+// Whether the row is one of an intact block's, with each reading corrected by its own calibration.
+spec fn is_from_intact_block(row: Row, trip: [Page]) -> Bool {
+  row.page < trip.size
+    and trip[row.page] is :intact(record)
+    and record.body is :block(block)
+    and row.values.size == block.probe_count
+    and any index in 0..block.row_count() {
+      row.time == record.time() + block.interval() * index
+        and every column in 0..block.probe_count {
+          row.values[column] == value_of(
+            block.reading(index, column),
+            own_calibration(trip[..row.page], block, column),
+          )
+        }
+    }
+}
+
+// A probe's latest calibration, provided that it's the one that the block names.
+spec fn own_calibration(earlier: [Page], block: Block, column: Int) -> Calibration? {
+  latest = try latest_calibration(earlier, column + 1)
+  if block.calibration_numbers.get(column) == latest.number { latest } else { none }
+}
+
+// A probe's last calibration in these pages, unless the probe was replaced after it.
+spec fn latest_calibration(earlier: [Page], probe: Int) -> Calibration? {
+  last = try earlier.last()
+  if last is :intact(record) {
+    if record.body is :calibration(calibrated, correction) and calibrated == probe {
+      return correction
+    }
+
+    if record.body is :probe_replaced(replaced) and replaced == probe { return none }
+  }
+
+  latest_calibration(earlier[..earlier.size - 1], probe)
+}
