@@ -1,0 +1,181 @@
+// Decides whether a trip's rows show the unbroken cold period that a shipment requires.
+must not panic
+
+import ./calibration { Celsius, Value }
+import ./pages { Probe }
+import ./rows { Row }
+
+pub type RequiredProbes = List<Probe> where it.size > 0
+
+pub data Limits {
+  probes: RequiredProbes,
+  max_temperature: Celsius,
+  duration: Duration,
+  max_gap: Duration,  // From one cold row to the next.
+}
+
+// An unbroken cold period, as the positions of its first and last rows.
+pub data Period { first: Size, last: Size } where first <= last
+
+pub data Assessment {
+  periods: List<Period>,  // All of them in order, however short.
+  qualifying: Period?,    // The first that's long enough.
+}
+
+pub data OutOfOrder { time: Moment, previous: Moment }
+
+// The rule, which is written apart from the code that applies it.
+
+spec fn is_cold(row: Row, limits: Limits) -> Bool {
+  every probe in limits.probes {
+    row.values.get(probe - 1) is some(:celsius(temperature))
+      and temperature <= limits.max_temperature
+  }
+}
+
+spec fn is_warm(row: Row, limits: Limits) -> Bool {
+  any probe in limits.probes {
+    row.values.get(probe - 1) is some(value)
+      and (value is :above_scale
+        or (value is :celsius(temperature) and temperature > limits.max_temperature))
+  }
+}
+
+spec fn is_unbroken(rows: [Row], first: Int, last: Int, limits: Limits) -> Bool {
+  0 <= first <= last < rows.size
+    and is_cold(rows[first], limits)
+    and is_cold(rows[last], limits)
+    and (every at in first..=last { not is_warm(rows[at], limits) })
+    and every at in first..last {
+      if is_cold(rows[at], limits) { is_cold_again_in_time(rows, at, last, limits) }
+    }
+}
+
+spec fn is_cold_again_in_time(rows: [Row], at: Int, last: Int, limits: Limits) -> Bool {
+  0 <= at and last < rows.size and any next in at + 1..=last {
+    is_cold(rows[next], limits) and rows[next].time - rows[at].time <= limits.max_gap
+  }
+}
+
+spec fn qualifies(rows: [Row], first: Int, last: Int, limits: Limits) -> Bool {
+  is_unbroken(rows, first, last, limits) and rows[last].time - rows[first].time >= limits.duration
+}
+
+spec fn is_in_order(rows: [Row]) -> Bool {
+  every later in 0..rows.size {
+    every earlier in 0..later { rows[earlier].time < rows[later].time }
+  }
+}
+
+// Rows that are out of order get no verdict, since their times can't show how long anything lasted.
+pub fn assess(rows: [Row], limits: Limits) -> Assessment {
+  claim succeeds == is_in_order(rows)
+  claim if succeeds and result.qualifying is some(period) {
+    qualifies(rows, period.first, period.last, limits)
+  }
+
+  // A container that stayed cold for long enough is never turned away.
+  claim if succeeds and result.qualifying is none {
+    every first: Int, last: Int { not qualifies(rows, first, last, limits) }
+  }
+
+  // No warm row anywhere in the trip has a time within the period that goes on the paperwork.
+  claim if succeeds and result.qualifying is some(period) {
+    every row in rows {
+      if rows[period.first].time <= row.time <= rows[period.last].time { not is_warm(row, limits) }
+    }
+  }
+
+  check_order(rows)
+  periods = cold_periods(rows, limits)
+  qualifying = periods.first_where(period => period.length(rows) >= limits.duration)
+  Assessment { periods, qualifying }
+}
+
+pub fn Period.length(self, rows: [Row]) -> Duration {
+  require @last < rows.size
+
+  rows[@last].time - rows[@first].time
+}
+
+fn check_order(rows: [Row]) {
+  claim succeeds == is_in_order(rows)
+
+  for at in 1..rows.size {
+    if rows[at].time <= rows[at - 1].time {
+      fail OutOfOrder { time: rows[at].time, previous: rows[at - 1].time }
+    }
+  }
+}
+
+pub type Condition = cold | warm | unknown
+
+pub fn Limits.judge_value(self, value: Value) -> Condition {
+  match value {
+    :celsius(temperature) => if temperature <= @max_temperature { :cold } else { :warm }
+    :above_scale => :warm
+    :no_signal | :uncalibrated | :not_fitted => :unknown
+  }
+}
+
+// One warm probe makes the row warm, even if another has no temperature.
+pub fn Limits.judge_row(self, row: Row) -> Condition {
+  claim (result == :cold) == is_cold(row, self)
+  claim (result == :warm) == is_warm(row, self)
+
+  if @probes.any(probe => @judge_value(row.value(probe)) == :warm) { return :warm }
+  if @probes.all(probe => @judge_value(row.value(probe)) == :cold) { :cold } else { :unknown }
+}
+
+fn cold_periods(rows: [Row], limits: Limits) -> List<Period> {
+  proved require is_in_order(rows)
+  claim every period in result { is_unbroken(rows, period.first, period.last, limits) }
+  claim every period in result { count_must_restart(rows, period.first, limits) }
+  claim every at in 0..rows.size {
+    if is_cold(rows[at], limits) { is_in_any(result, at) }
+  }
+
+  var periods = List<Period>(), has_warmed = false
+  for at, row in rows {
+    invariant every period in periods { is_unbroken(rows, period.first, period.last, limits) }
+    invariant every period in periods { count_must_restart(rows, period.first, limits) }
+    invariant every done in 0..at {
+      if is_cold(rows[done], limits) { is_in_any(periods, done) }
+    }
+
+    invariant if periods.last() is some(latest) {
+      latest.last < at
+        and (every since in latest.last + 1..at { not is_cold(rows[since], limits) })
+        and has_warmed == any since in latest.last + 1..at { is_warm(rows[since], limits) }
+    }
+
+    match limits.judge_row(row) {
+      :unknown => {}
+      :warm => has_warmed = true
+      :cold => {
+        if edit periods.last() is some(latest)
+            and not has_warmed
+            and row.time - rows[latest.last].time <= limits.max_gap {
+          latest.last = at
+        } else {
+          periods.push(Period { first: at, last: at })
+        }
+
+        has_warmed = false
+      }
+    }
+  }
+
+  periods
+}
+
+// Whether no unbroken period that includes this row begins before it.
+spec fn count_must_restart(rows: [Row], at: Int, limits: Limits) -> Bool {
+  every first in 0..at {
+    every last in at..rows.size { not is_unbroken(rows, first, last, limits) }
+  }
+}
+
+spec fn is_in_any(periods: [Period], at: Int) -> Bool {
+  any period in periods { period.first <= at <= period.last }
+}
