@@ -7,6 +7,12 @@ import ./pages { Header, Page, page_size }
 pub data Trip { number: u16, header: Header?, first_page: Size, end_page: Size }
   where first_page < end_page
 
+pub fn Trip.pages_in(self, file: [Page]) -> [Page] {
+  require @end_page <= file.size
+
+  file[@first_page..@end_page]
+}
+
 pub fn split(file: [Page]) -> List<Trip> {
   // Every page is in exactly one trip, unless they're all damaged.
   claim result.is_empty() == file.all(page => page is :damaged(_))
