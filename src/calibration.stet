@@ -15,6 +15,10 @@ pub data Calibration { number: CalibrationNumber, gain: Gain, offset_hundredths:
 // What is known of a probe's temperature at one time.
 pub type Value = celsius(Celsius) | above_scale | no_signal | uncalibrated | not_fitted
 
+pub fn Value.temperature(self) -> Celsius? {
+  if self is :celsius(temperature) { temperature } else { none }
+}
+
 pub const no_signal_reading = 0
 pub const freezing_point_reading = 1000
 pub const above_scale_reading = 4095
