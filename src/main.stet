@@ -3,14 +3,20 @@ import cli
 import error
 import io
 import system
+import ./calibration { Celsius }
 import ./listing
-import ./pages { Page }
+import ./pages { Page, Probe }
+import ./periods { Limits, RequiredProbes }
+import ./reasons { Evidence }
+import ./report
+import ./rows
 import ./samples { Scenario }
 import ./trips { Trip }
 
 // No file is ever replaced or removed.
 claim never uses files except [io.read, io.save_new]
 
+const not_qualified_code: u8 = 1
 const error_code: u8 = 2
 
 // Checks a refrigerated container's logger file for an unbroken cold period.
@@ -18,6 +24,7 @@ type Command =
   | sample(SampleOptions)                  // write a sample logger file
   | trips(file: cli.File)                  // list a file's trips
   | decode(file: cli.File, DecodeOptions)  // print a file's events and calibrated temperatures
+  | check(file: cli.File, CheckOptions)    // look for the cold period that a shipment requires
 
 Command is cli.Cli
 
@@ -30,6 +37,40 @@ SampleOptions is cli.Cli { scenarios as "--scenario" }
 
 data DecodeOptions {
   trip: u16?,  // print only this trip
+}
+
+data CheckOptions {
+  trip: u16?,         // the trip to check, if the file has several
+  probes: ProbeList,  // the probes that have to stay cold, such as 1,2,3
+  max_temp: Celsius,  // the highest temperature allowed, such as 1.11
+  duration: Span,     // how long the cold period has to last, such as 14d
+  max_gap: Span,      // the longest time allowed from one cold reading to the next, such as 2h
+}
+
+CheckOptions is cli.Cli { probes as "--probes LIST", max_temp as "--max-temp CELSIUS" }
+
+type Span = Duration
+  where it > 0s and it.micros() % 1_000_000 == 0, "must be whole seconds, and at least 1s"
+
+type ProbeList { probes: RequiredProbes }
+
+ProbeList is Shown, FromText {
+  misfit = "must be different probes from 1 to 8, such as 1,2,3"
+
+  fn text(self) -> Text { @probes.map(probe => "{probe}").join(",") }
+
+  fn read(text: Str) -> ProbeList? {
+    var probes = List<Probe>()
+    for word in text.split(',') {
+      probe = try Probe.of(try word.to_int())
+
+      // It's likely a slip for a probe that would go unchecked.
+      if probes.has(probe) { return none }
+      probes.push(probe)
+    }
+
+    ProbeList { probes: try RequiredProbes.of(probes) }
+  }
 }
 
 type LoggerFile { pages: List<Page>, trips: List<Trip> }
@@ -66,11 +107,31 @@ fn decode(file: LoggerFile, options: DecodeOptions) {
   }
 }
 
+// Prints the report, and returns whether the trip qualifies.
+fn check(file: LoggerFile, options: CheckOptions) -> Bool {
+  limits = Limits {
+    probes: options.probes.probes,
+    max_temperature: options.max_temp,
+    duration: options.duration,
+    max_gap: options.max_gap,
+  }
+
+  trip = trips.choose(file.trips, options.trip)
+  trip_pages = trip.pages_in(file.pages)
+  trip_rows = rows.calibrate(trip_pages)
+  assessment = periods.assess(trip_rows, limits)
+
+  evidence = Evidence { pages: trip_pages, rows: trip_rows, limits }
+  for line in report.lines(trip, evidence, assessment) { Console.print(line) }
+  assessment.qualifying is not none
+}
+
 fn run(command: Command) -> u8 {
   match command {
     :sample(options) => write_sample(options)
     :trips(file) => list_trips(load(file))
     :decode(file, options) => decode(load(file), options)
+    :check(file, options) => if not check(load(file), options) { return not_qualified_code }
   }
 
   0

@@ -1,5 +1,5 @@
 // These tests run the real main on a simulated machine.
-import server/scenarios { CommandResult, read_file, read_file_bytes, run_command }
+import server/scenarios { CommandResult, read_file, read_file_bytes, run_command, write_file }
 import ./pages
 import ./trips
 
@@ -61,5 +61,121 @@ test "a file or a trip that can't be read is refused" with scenarios {
     expect run_command("trips notes.txt")
       == refusal("this isn't a logger file, or all of it is damaged")
     expect run_command("decode all.fcl --trip 6") == refusal("the file has no trip 6")
+  })
+}
+
+const citrus = "--probes 1,2,3 --max-temp 1.11 --duration 14d --max-gap 2h"
+
+// Checks a sample trip against the citrus limits, with one piece of them changed.
+fn check_with(trip: Int, usual: Str, changed: Str) -> CommandResult {
+  run_command("check all.fcl --trip {trip} {citrus.replace(usual, changed)}")
+}
+
+fn restart_reasons(trip: Int) -> Text {
+  outcome = run_command("check all.fcl --trip {trip} {citrus}")
+  expect outcome.exit_code == 1
+  rest = outcome.stdout.cut_text("count restarted:\n").1 else panic("the count didn't restart")
+  rest.cut_text("\ncold from").0.lines().map(line => line.trim()).join("\n")
+}
+
+test "check reports the qualifying period" with scenarios {
+  with_tool(() => {
+    expect check_with(1, "1,2,3", "2") == CommandResult {
+      stdout: """
+        trip 1: container DEMU0000001, oranges
+        required: probe 2 at or below 1.11 C for 14d, with no gap over 2h
+
+        before the count began:
+          probe 2 was too warm, up to 4.27 C, in 4 readings from 2027-01-01T00:00:00Z to 2027-01-01T03:00:00Z
+        cold from 2027-01-01T04:00:00Z to 2027-01-17T03:00:00Z (15d 23h)
+          longest gap between cold readings: 1h
+
+        QUALIFIES: cold from 2027-01-01T04:00:00Z to 2027-01-17T03:00:00Z (15d 23h)
+
+        """,
+    }
+  })
+}
+
+test "check gives the reasons for each sample's restart" with scenarios {
+  with_tool(() => {
+    expect restart_reasons(2)
+      == "probe 2 was too warm, up to 1.31 C, in 3 readings"
+        + " from 2027-01-27T04:00:00Z to 2027-01-27T06:00:00Z"
+    expect restart_reasons(3) == """
+      gap of 6h from 2027-02-16T03:00:00Z to 2027-02-16T09:00:00Z
+      probe 1 was too warm, up to 1.76 C, in 2 readings from 2027-02-16T09:00:00Z to 2027-02-16T10:00:00Z
+      the power was cut at 2027-02-16T04:00:00Z
+      """
+    expect restart_reasons(4) == """
+      gap of 5h from 2027-03-08T03:00:00Z to 2027-03-08T08:00:00Z
+      probe 3 had no calibration in 4 readings from 2027-03-08T04:00:00Z to 2027-03-08T07:00:00Z
+      probe 3 was replaced at 2027-03-08T04:00:00Z
+      """
+    expect restart_reasons(5) == """
+      gap of 13h from 2027-03-28T03:00:00Z to 2027-03-28T16:00:00Z
+      page 17 is damaged
+      """
+  })
+}
+
+test "each limit decides the verdict at its exact edge" with scenarios {
+  with_tool(() => {
+    expect check_with(2, "1.11", "1.31").exit_code == 0
+    expect check_with(2, "1.11", "1.30").exit_code == 1
+    expect check_with(2, "1,2,3", "3,1").exit_code == 0
+    expect check_with(1, "14d", "15d23h").exit_code == 0
+    expect check_with(1, "14d", "15d23h1s").exit_code == 1
+    expect check_with(5, "2h", "13h").exit_code == 0
+    expect check_with(5, "2h", "12h59m59s").exit_code == 1
+  })
+}
+
+test "the verdict says how far short a trip fell" with scenarios {
+  with_tool(() => {
+    expect check_with(1, "14d", "17d").stdout.lines().last()
+      == "DOES NOT QUALIFY: the longest cold period is 15d 23h, which is 1d 1h short"
+    expect check_with(1, "1.11", "-0.5").stdout.lines().last()
+      == "DOES NOT QUALIFY: no reading shows every required probe cold"
+  })
+}
+
+test "damage within the gap limit is still disclosed" with scenarios {
+  with_tool(() => {
+    expect check_with(5, "2h", "13h").stdout
+      .contains("  longest gap between cold readings: 13h\n  meanwhile, page 17 is damaged\n")
+  })
+}
+
+test "a doubtful limit is refused, and never rounded or guessed" with scenarios {
+  with_tool(() => {
+    changes = [
+      ("1.11", "1.115"),
+      ("1,2,3", "1,2,2"),
+      ("1,2,3", "0"),
+      ("1,2,3", "9"),
+      ("1,2,3", "1,"),
+      ("14d", "0s"),
+      ("14d", "14"),
+      ("2h", "1.5s"),
+      ("2h", "-2h"),
+      ("2h", "2h --max-gap 9h"),
+      (" --max-gap 2h", ""),
+    ]
+    for (usual, changed) in changes {
+      outcome = check_with(1, usual, changed)
+      expect (outcome.exit_code, outcome.stdout) == (2, "")
+    }
+  })
+}
+
+test "a trip with a repeated block gets no verdict" with scenarios {
+  with_tool(() => {
+    start = bytes_of("all.fcl")[..9 * 128]
+    write_file("twice.fcl", start + start.last_items(128))
+    expect run_command("check twice.fcl {citrus}") == refusal(
+      "the trip's times can't be trusted: a reading at 2027-01-01T04:00:00Z"
+        + " follows one at 2027-01-01T23:00:00Z"
+    )
   })
 }

@@ -4,6 +4,7 @@ must not panic
 import ./calibration { Celsius, Value }
 import ./pages { Probe }
 import ./rows { Row }
+import ./wording { timestamp }
 
 pub type RequiredProbes = List<Probe> where it.size > 0
 
@@ -23,6 +24,13 @@ pub data Assessment {
 }
 
 pub data OutOfOrder { time: Moment, previous: Moment }
+
+pub OutOfOrder is Shown {
+  fn text(self) -> Text {
+    "the trip's times can't be trusted: a reading at {timestamp(@time)}"
+      + " follows one at {timestamp(@previous)}"
+  }
+}
 
 // The rule, which is written apart from the code that applies it.
 

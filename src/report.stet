@@ -1,0 +1,96 @@
+// Writes the report of a check: the requirement, the trip's story in order, and then the verdict.
+import ./periods { Assessment, Limits, Period }
+import ./reasons { Evidence, Readings, Reason }
+import ./trips { Trip }
+import ./wording { span, timestamp, trip_title }
+
+pub fn lines(trip: Trip, evidence: Evidence, assessment: Assessment) -> List<Text> {
+  var report: List<Text> = [trip_title(trip), requirement(evidence.limits), ""]
+  var before: Period? = none
+  for period in assessment.periods {
+    report.append(interruption(evidence, before, period))
+    report.append(cold_period(evidence, period))
+    before = period
+  }
+
+  report.append(interruption(evidence, before, none))
+  report + ["", verdict(evidence, assessment)]
+}
+
+fn requirement(limits: Limits) -> Text {
+  noun = if limits.probes.size == 1 { "probe" } else { "probes" }
+  numbers = limits.probes.map(probe => "{probe}").join(", ")
+  "required: {noun} {numbers} at or below {limits.max_temperature} C for {span(limits.duration)},"
+    + " with no gap over {span(limits.max_gap)}"
+}
+
+fn interruption(evidence: Evidence, before: Period?, after: Period?) -> List<Text> {
+  found = evidence.reasons_between(before, after)
+  if found.is_empty() { return [] }
+  var section: List<Text> = [heading(before is not none, after is not none)]
+  for reason in found { section.push("  {describe(reason)}") }
+  section
+}
+
+table heading(was_counting: Bool, counts_afterward: Bool) -> Str {
+  false | true  => "before the count began:"
+  true  | true  => "count restarted:"
+  true  | false => "count stopped:"
+  false | false => "count never began:"
+}
+
+fn cold_period(evidence: Evidence, period: Period) -> List<Text> {
+  var section: List<Text> = [extent(evidence, period)]
+  if period.first < period.last {
+    section.push("  longest gap between cold readings: {span(longest_gap(evidence, period))}")
+  }
+
+  for event in evidence.events_during(period) { section.push("  meanwhile, {describe(event)}") }
+  section
+}
+
+fn longest_gap(evidence: Evidence, period: Period) -> Duration {
+  var longest = 0s, previous = evidence.rows[period.first].time
+  for row in evidence.rows[period.first..period.last + 1] {
+    if evidence.limits.judge_row(row) != :cold { continue }
+    longest = max(longest, row.time - previous)
+    previous = row.time
+  }
+
+  longest
+}
+
+fn extent(evidence: Evidence, period: Period) -> Text {
+  from = timestamp(evidence.rows[period.first].time)
+  to = timestamp(evidence.rows[period.last].time)
+  "cold from {from} to {to} ({span(period.length(evidence.rows))})"
+}
+
+fn verdict(evidence: Evidence, assessment: Assessment) -> Text {
+  if assessment.qualifying is some(period) { return "QUALIFIES: {extent(evidence, period)}" }
+  longest = assessment.periods.map(period => period.length(evidence.rows)).max()
+    else return "DOES NOT QUALIFY: no reading shows every required probe cold"
+  shortfall = evidence.limits.duration - longest
+  "DOES NOT QUALIFY: the longest cold period is {span(longest)}, which is {span(shortfall)} short"
+}
+
+fn describe(reason: Reason) -> Text {
+  match reason {
+    :too_warm(readings, peak) => probe_line(readings, "was too warm, up to {peak} C,")
+    :above_scale(readings) => probe_line(readings, "was warmer than its scale")
+    :no_signal(readings) => probe_line(readings, "gave no signal")
+    :uncalibrated(readings) => probe_line(readings, "had no calibration")
+    :not_fitted(readings) => probe_line(readings, "wasn't fitted")
+    :long_gap(from, to) => "gap of {span(to - from)} from {timestamp(from)} to {timestamp(to)}"
+    :power_cut(time) => "the power was cut at {timestamp(time)}"
+    :probe_replaced(probe, time) => "probe {probe} was replaced at {timestamp(time)}"
+    :damaged_pages(first, last) if first == last => "page {first + 1} is damaged"
+    :damaged_pages(first, last) => "pages {first + 1} to {last + 1} are damaged"
+  }
+}
+
+fn probe_line(readings: Readings, fault: Str) -> Text {
+  from = timestamp(readings.from)
+  if readings.count == 1 { return "probe {readings.probe} {fault} at {from}" }
+  "probe {readings.probe} {fault} in {readings.count} readings from {from} to {timestamp(readings.to)}"
+}
