@@ -21,10 +21,11 @@ const error_code: u8 = 2
 
 // Checks a refrigerated container's logger file for an unbroken cold period.
 type Command =
-  | sample(SampleOptions)                  // write a sample logger file
-  | trips(file: cli.File)                  // list a file's trips
-  | decode(file: cli.File, DecodeOptions)  // print a file's events and calibrated temperatures
-  | check(file: cli.File, CheckOptions)    // look for the cold period that a shipment requires
+  | sample(SampleOptions)                    // write a sample logger file
+  | trips(file: cli.File)                    // list a file's trips
+  | decode(file: cli.File, DecodeOptions)    // print a file's events and calibrated temperatures
+  | check(file: cli.File, CheckOptions)      // look for the cold period that a shipment requires
+  | extract(file: cli.File, ExtractOptions)  // copy one trip into its own file
 
 Command is cli.Cli
 
@@ -45,9 +46,15 @@ data CheckOptions {
   max_temp: Celsius,  // the highest temperature allowed, such as 1.11
   duration: Span,     // how long the cold period has to last, such as 14d
   max_gap: Span,      // the longest time allowed from one cold reading to the next, such as 2h
+  out: cli.File?,     // also extract the trip into this new file, whether or not it qualifies
 }
 
 CheckOptions is cli.Cli { probes as "--probes LIST", max_temp as "--max-temp CELSIUS" }
+
+data ExtractOptions {
+  trip: u16?,     // the trip to copy, if the file has several
+  out: cli.File,  // the new file
+}
 
 type Span = Duration
   where it > 0s and it.micros() % 1_000_000 == 0, "must be whole seconds, and at least 1s"
@@ -73,16 +80,17 @@ ProbeList is Shown, FromText {
   }
 }
 
-type LoggerFile { pages: List<Page>, trips: List<Trip> }
+type LoggerFile { bytes: List<u8>, pages: List<Page>, trips: List<Trip> }
 
 fn load(file: cli.File) -> LoggerFile {
-  decoded = pages.decode_file(io.read(file.path()))
+  bytes = io.read(file.path())
+  decoded = pages.decode_file(bytes)
   found = trips.split(decoded)
   if found.is_empty() {
     fail error.other("this isn't a logger file, or all of it is damaged")
   }
 
-  LoggerFile { pages: decoded, trips: found }
+  LoggerFile { bytes, pages: decoded, trips: found }
 }
 
 fn write_sample(options: SampleOptions) {
@@ -121,9 +129,17 @@ fn check(file: LoggerFile, options: CheckOptions) -> Bool {
   trip_rows = rows.calibrate(trip_pages)
   assessment = periods.assess(trip_rows, limits)
 
+  // This comes first, so that no verdict is printed if the trip can't be saved.
+  if options.out is some(out) { io.save_new(out.path(), trip.bytes_in(file.bytes)) }
+
   evidence = Evidence { pages: trip_pages, rows: trip_rows, limits }
   for line in report.lines(trip, evidence, assessment) { Console.print(line) }
   assessment.qualifying is not none
+}
+
+fn extract(file: LoggerFile, options: ExtractOptions) {
+  trip = trips.choose(file.trips, options.trip)
+  io.save_new(options.out.path(), trip.bytes_in(file.bytes))
 }
 
 fn run(command: Command) -> u8 {
@@ -132,6 +148,7 @@ fn run(command: Command) -> u8 {
     :trips(file) => list_trips(load(file))
     :decode(file, options) => decode(load(file), options)
     :check(file, options) => if not check(load(file), options) { return not_qualified_code }
+    :extract(file, options) => extract(load(file), options)
   }
 
   0

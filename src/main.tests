@@ -1,5 +1,8 @@
 // These tests run the real main on a simulated machine.
-import server/scenarios { CommandResult, read_file, read_file_bytes, run_command, write_file }
+import server/scenarios {
+  CommandResult, check_all_or_nothing, check_concurrent, read_file, read_file_bytes, run_command,
+  write_file,
+}
 import ./pages
 import ./trips
 
@@ -178,4 +181,54 @@ test "a trip with a repeated block gets no verdict" with scenarios {
         + " follows one at 2027-01-01T23:00:00Z"
     )
   })
+}
+
+test "the extracted trips add up to the file, even if it's cut short" with scenarios {
+  with_tool(() => {
+    whole = bytes_of("all.fcl")
+    write_file("cut.fcl", whole[..whole.size - 5])
+    var joined = List<u8>()
+    for trip in 1..=5 {
+      expect run_command("extract cut.fcl --trip {trip} --out {trip}.fcl") == CommandResult {}
+      expect trip_numbers("{trip}.fcl") == [u16(trip)]
+      joined += bytes_of("{trip}.fcl")
+    }
+
+    expect joined == bytes_of("cut.fcl")
+  })
+}
+
+test "a trip that check extracts gets the same report from its own file" with scenarios {
+  with_tool(() => {
+    for trip in 1..=5 {
+      original = run_command("check all.fcl --trip {trip} {citrus} --out {trip}.fcl")
+      expect original.exit_code == if trip == 1 { 0 } else { 1 }
+      expect run_command("check {trip}.fcl {citrus}") == original
+    }
+  })
+}
+
+test "extracting doesn't overwrite a file, not even its input" with scenarios {
+  with_tool(() => {
+    before = bytes_of("all.fcl")
+    for command in ["extract", "check {citrus}"] {
+      expect run_command("{command} all.fcl --trip 1 --out all.fcl")
+        == refusal(`"all.fcl": it already exists`)
+    }
+
+    expect bytes_of("all.fcl") == before
+  })
+}
+
+test "a crash never leaves part of an extracted trip" with scenarios {
+  with_tool(() => check_all_or_nothing("extract all.fcl --trip 1 --out one.fcl"))
+}
+
+test "two extractions to one name act as if one ran after the other" with scenarios {
+  with_tool(
+    () => check_concurrent(
+      "extract all.fcl --trip 1 --out one.fcl",
+      "extract all.fcl --trip 2 --out one.fcl",
+    )
+  )
 }

@@ -13,6 +13,14 @@ pub fn Trip.pages_in(self, file: [Page]) -> [Page] {
   file[@first_page..@end_page]
 }
 
+// The trip as a file of its own. The bytes aren't encoded again, so that damage stays damage.
+pub fn Trip.bytes_in(self, file: [u8]) -> [u8] {
+  require @end_page <= file.size.ceil_div(page_size)
+
+  // The file's last page may be cut short.
+  file[@first_page * page_size..min(@end_page * page_size, file.size)]
+}
+
 pub fn split(file: [Page]) -> List<Trip> {
   // Every page is in exactly one trip, unless they're all damaged.
   claim result.is_empty() == file.all(page => page is :damaged(_))
