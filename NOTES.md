@@ -15,3 +15,14 @@
 5. A reading is never corrected with another probe's calibration, or an outdated one, even if the record of the change was damaged.
 6. Whenever the count restarts, I'm told why.
 7. An extracted trip is the logger's own bytes, damage included, and no file of mine is ever overwritten.
+
+## Other rules
+- If several periods qualify, the verdict names the first, at its full length.
+- A row in which a required probe has no signal, has no calibration or isn't fitted is part of a gap, unless another required probe is warm in it.
+- A reading above the probe's scale is warm under any limit, with or without a calibration.
+- A trip whose rows repeat a time or go back in time gets no verdict, and `check` exits with 2. It can still be decoded and extracted.
+- A trip number that two trips in a file share can't be chosen.
+- A file with no intact page is refused. Lesser damage is shown, and doesn't change the exit code of `trips`, `decode` or `extract`.
+- Pages are numbered from 1 within their trip, so they keep their numbers when it's extracted.
+- No limit has a default. A repeated limit, a repeated probe or a temperature finer than a hundredth is refused.
+- `check --out` extracts the trip whether or not it qualifies. If that file can't be made, no verdict is printed.
