@@ -145,7 +145,10 @@ fn cold_periods(rows: [Row], limits: Limits) -> List<Period> {
 
   var periods = List<Period>(), has_warmed = false
   for at, row in rows {
+    // No period is too long.
     invariant every period in periods { is_unbroken(rows, period.first, period.last, limits) }
+
+    // Nor is any too short, since none could begin earlier, and no cold row is left out.
     invariant every period in periods { count_must_restart(rows, period.first, limits) }
     invariant every done in 0..at {
       if is_cold(rows[done], limits) { is_in_any(periods, done) }

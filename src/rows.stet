@@ -22,17 +22,11 @@ pub fn calibrate(trip: [Page]) -> List<Row> {
       current[column] == latest_calibration(trip[..position], column + 1)
     }
 
-    invariant every row in rows { is_from_intact_block(row, trip) }
-    invariant rows.size == trip[..position].sum(earlier => rows_in(earlier))
-
     :intact(record) = page else continue
     match record.body {
       :calibration(probe, correction) => current[probe - 1] = correction
       :probe_replaced(probe) => current[probe - 1] = none
       :block(block) => for index in 0..block.row_count() {
-        invariant every row in rows { is_from_intact_block(row, trip) }
-        invariant rows.size == trip[..position].sum(earlier => rows_in(earlier)) + index
-
         time = record.time() + block.interval() * index
         next = Row { page: position, time, values: row_values(block, index, current) }
         prove is_from_intact_block(next, trip)

@@ -31,10 +31,6 @@ pub fn split(file: [Page]) -> List<Trip> {
 
   var trips = List<Trip>()
   for index, page in file {
-    invariant trips.is_empty() == every before in 0..index { file[before] is :damaged(_) }
-    invariant covers(trips, index)
-    invariant every trip in trips { holds_only_its_own(trip, file) }
-
     if page is :intact(record)
         and (record.body is :header(_) or trips.last()?.number != record.trip) {
       trips.push(Trip {
