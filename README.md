@@ -47,7 +47,7 @@ FORMAT.md describes the logger's file. NOTES.md has the finer rules, and the ope
 - The program only reads files and creates new ones.
 
 ## What's only tested
-- That each field is read from, and written to, the place that FORMAT.md gives it.
+- That each field and reading is read from, and written to, the place that FORMAT.md gives it.
 - That the options reach the proved code, and its verdict reaches the report and the exit code.
 - That the first qualifying period is the one chosen, and that every restart has its reasons.
 - That an extracted trip has the original bytes, gets the same report, and is never left half written.
