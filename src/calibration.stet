@@ -36,6 +36,10 @@ fn Calibration.apply(self, reading: Reading) -> Celsius {
 }
 
 pub fn value_of(reading: Reading, calibration: Calibration?) -> Value {
+  // Only a silent or uncalibrated probe leaves a gap. One that's above its scale never does.
+  claim (result is :above_scale) == (reading == 4095)
+  claim (result is :no_signal) == (reading == 0)
+  claim (result is :uncalibrated) == (calibration is none and 0 < reading < 4095)
   claim (result is :celsius(_)) == (calibration is not none and 0 < reading < 4095)
   claim if result is :celsius(temperature) {
     calibration is some(known) and temperature == known.apply(reading)
@@ -45,4 +49,23 @@ pub fn value_of(reading: Reading, calibration: Calibration?) -> Value {
   if reading == above_scale_reading { return :above_scale }
   known = calibration else return :uncalibrated
   :celsius(known.apply(reading))
+}
+
+// What a reading shows about a limit, by FORMAT.md's formula with no rounding.
+
+pub spec fn is_over(reading: Int, calibration: Calibration?, limit: Celsius) -> Bool {
+  reading == 4095
+    or (reading > 0
+      and calibration is some(known)
+      and millionths(reading, known) > limit.units * 10_000)
+}
+
+pub spec fn is_within(reading: Int, calibration: Calibration?, limit: Celsius) -> Bool {
+  0 < reading < 4095
+    and calibration is some(known)
+    and millionths(reading, known) <= limit.units * 10_000
+}
+
+spec fn millionths(reading: Int, calibration: Calibration) -> Int {
+  (reading - 1000) * calibration.gain + Int(calibration.offset_hundredths) * 10_000
 }

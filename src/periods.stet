@@ -1,7 +1,8 @@
 // Decides whether a trip's rows show the unbroken cold period that a shipment requires.
 must not panic
 
-import ./calibration { Celsius, Value }
+import ./calibration { Calibration, Celsius, Value, value_of }
+import ./packing { Reading }
 import ./pages { Probe }
 import ./rows { Row }
 import ./wording { timestamp }
@@ -124,6 +125,14 @@ pub fn Limits.judge_value(self, value: Value) -> Condition {
     :above_scale => :warm
     :no_signal | :uncalibrated | :not_fitted => :unknown
   }
+}
+
+// A reading is judged by its exact temperature, before any rounding, and 4095 is always warm.
+pub proof fn readings_are_judged_exactly(reading: Reading, known: Calibration?, limits: Limits) {
+  claim (limits.judge_value(value_of(reading, known)) == :warm)
+    == calibration.is_over(reading, known, limits.max_temperature)
+  claim (limits.judge_value(value_of(reading, known)) == :cold)
+    == calibration.is_within(reading, known, limits.max_temperature)
 }
 
 // One warm probe makes the row warm, even if another has no temperature.
