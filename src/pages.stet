@@ -3,6 +3,7 @@ must not panic
 
 import crc
 import ./calibration { Calibration, CalibrationNumber, Gain }
+import ./layout
 import ./packing { Reading }
 
 pub const page_size = 128
@@ -58,14 +59,16 @@ pub table Damage | description: Str {
 
 pub type Page = intact(Record) | damaged(Damage)
 
-pub fn decode_file(file: [u8]) -> List<Page> { file.chunks(page_size).map(page => decode(page)) }
+pub fn decode_file(file: [u8]) -> List<Page> {
+  claim layout.are_pages_of(result, file)
 
-spec fn checksum_matches(page: [u8]) -> Bool {
-  page.size == 128 and page.load_be32(124) == crc.crc32_of(0, page[..124])
+  file.chunks(page_size).map(page => decode(page))
 }
 
 pub fn decode(page: [u8]) -> Page {
-  claim if result is :intact(_) { checksum_matches(page) }
+  claim if result is :intact(_) { layout.checksum_matches(page) }
+  claim (result is :intact(_)) == layout.is_intact(page)
+  claim if result is :intact(record) { layout.holds_record(page, record) }
 
   if page.size != page_size { return :damaged(:cut_short) }
   if page.load_be32(checksum_offset) != crc.crc32(0, page[..checksum_offset]) {
