@@ -172,6 +172,20 @@ test "a doubtful limit is refused, and never rounded or guessed" with scenarios 
   })
 }
 
+test "a trip that's in doubt is neither checked nor extracted" with scenarios {
+  with_tool(() => {
+    write_file("twice.fcl", bytes_of("all.fcl") + bytes_of("all.fcl"))
+    for command in ["extract", "check {citrus}"] {
+      expect run_command("{command} all.fcl --out one.fcl")
+        == refusal("the file has several trips, so choose one with --trip")
+      expect run_command("{command} twice.fcl --trip 1 --out one.fcl")
+        == refusal("the file has more than one trip 1")
+    }
+
+    expect read_file_bytes("one.fcl") is none
+  })
+}
+
 test "a trip with a repeated block gets no verdict" with scenarios {
   with_tool(() => {
     start = bytes_of("all.fcl")[..9 * 128]

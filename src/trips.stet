@@ -29,8 +29,26 @@ pub fn split(file: [Page]) -> List<Trip> {
   // No trip holds another trip's records.
   claim every trip in result { holds_only_its_own(trip, file) }
 
+  // A trip ends just where the next begins, so none is cut in two, and no two are joined.
+  claim every trip in result { is_whole(trip, file) }
+  claim every trip in result { has_nothing_before_its_header(trip, file) }
+
+  // A trip's number, container and cargo come from its own pages.
+  claim every trip in result { has_its_own_title(trip, file) }
+
   var trips = List<Trip>()
   for index, page in file {
+    invariant trips.last()?.number == number_before(file, index)
+    invariant covers(trips, index)
+    invariant every trip in trips {
+      (trip.first_page == 0 or begins_another_trip(file, trip.first_page))
+        and every at in trip.first_page + 1..trip.end_page { not begins_another_trip(file, at) }
+    }
+
+    invariant if trips.is_empty() {
+      every at in 0..index { file[at] is :damaged(_) }
+    }
+
     if page is :intact(record)
         and (record.body is :header(_) or trips.last()?.number != record.trip) {
       trips.push(Trip {
@@ -60,6 +78,48 @@ spec fn holds_only_its_own(trip: Trip, file: [Page]) -> Bool {
   }
 }
 
+spec fn is_whole(trip: Trip, file: [Page]) -> Bool {
+  (trip.first_page == 0 or begins_another_trip(file, trip.first_page))
+    and (trip.end_page == file.size or begins_another_trip(file, trip.end_page))
+    and every at in trip.first_page + 1..trip.end_page { not begins_another_trip(file, at) }
+}
+
+spec fn begins_another_trip(file: [Page], at: Int) -> Bool {
+  file.get(at) is some(:intact(record))
+    and number_before(file, at) is some(previous)
+    and (record.body is :header(_) or record.trip != previous)
+}
+
+// The trip number of the last intact page before this one.
+spec fn number_before(file: [Page], at: Int) -> u16? {
+  decreases at
+
+  if not (0 < at <= file.size) { return none }
+  if file[at - 1] is :intact(record) { record.trip } else { number_before(file, at - 1) }
+}
+
+spec fn has_nothing_before_its_header(trip: Trip, file: [Page]) -> Bool {
+  trip.end_page <= file.size and every at in trip.first_page..trip.end_page {
+    if header_in(file[at]) is not none { opens(trip, file, at) }
+  }
+}
+
+spec fn has_its_own_title(trip: Trip, file: [Page]) -> Bool {
+  trip.end_page <= file.size and any at in trip.first_page..trip.end_page {
+    opens(trip, file, at) and trip.header == header_in(file[at])
+  }
+}
+
+// Whether this is the trip's first intact page.
+spec fn opens(trip: Trip, file: [Page], at: Int) -> Bool {
+  file.get(at) is some(:intact(_))
+    and every earlier in trip.first_page..at { file[earlier] is :damaged(_) }
+}
+
+spec fn header_in(page: Page) -> Header? {
+  if page is :intact(record) and record.body is :header(header) { header } else { none }
+}
+
 pub type ChoiceError = not_chosen | not_found(u16) | repeated(u16)
 
 pub ChoiceError is Shown {
@@ -74,6 +134,9 @@ pub ChoiceError is Shown {
 
 // Finds the one trip that has this number, or with no number, the file's only trip.
 pub fn choose(trips: [Trip], number: u16?) -> Trip {
+  claim succeeds == (trips.count(trip => is_asked_for(trip, number)) == 1)
+  claim if succeeds { trips.has(result) and is_asked_for(result, number) }
+
   wanted = number else {
     [only] = trips else fail ChoiceError.not_chosen
     return only
@@ -84,4 +147,8 @@ pub fn choose(trips: [Trip], number: u16?) -> Trip {
     [only] => only
     else => fail ChoiceError.repeated(wanted)
   }
+}
+
+pub spec fn is_asked_for(trip: Trip, number: u16?) -> Bool {
+  number is none or number == trip.number
 }

@@ -31,3 +31,12 @@ test "a trip is chosen only if there's no doubt which is meant" {
   expect choose(trips, 2) fails :repeated(2)
   expect choose(trips, 3) fails :not_found(3)
 }
+
+test "a header begins a trip, with its own container, even if the number is the same" {
+  limes = Header { container: "B", cargo: "limes" }
+  second = Page.intact(pages.Record { trip: 1, unix_seconds: 0, body: :header(limes) })
+  expect split([header(1), damaged, event(1), second]) == [
+    Trip { number: 1, header: lemons, first_page: 0, end_page: 3 },
+    Trip { number: 1, header: limes, first_page: 3, end_page: 4 },
+  ]
+}
