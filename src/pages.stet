@@ -62,6 +62,9 @@ pub type Page = intact(Record) | damaged(Damage)
 pub fn decode_file(file: [u8]) -> List<Page> {
   claim layout.are_pages_of(result, file)
 
+  // A page depends on its own bytes alone, so damage doesn't spread.
+  claim every at, page in result { page == decode(layout.page_at(file, at)) }
+
   file.chunks(page_size).map(page => decode(page))
 }
 

@@ -16,9 +16,25 @@ pub fn Trip.pages_in(self, file: [Page]) -> [Page] {
 // The trip as a file of its own. The bytes aren't encoded again, so that damage stays damage.
 pub fn Trip.bytes_in(self, file: [u8]) -> [u8] {
   require @end_page <= file.size.ceil_div(page_size)
+  claim appears_at(file, result, @first_page * 128)
+  claim result.size == min(@end_page * 128, file.size) - @first_page * 128
 
   // The file's last page may be cut short.
   file[@first_page * page_size..min(@end_page * page_size, file.size)]
+}
+
+// An extracted trip reads back as the same pages, damaged ones included.
+pub proof fn extraction_keeps_the_pages(trip: Trip, file: [u8]) {
+  require trip.end_page <= file.size.ceil_div(page_size)
+  claim pages.decode_file(trip.bytes_in(file)) == trip.pages_in(pages.decode_file(file))
+}
+
+// Those pages make just one trip, with the same number, container and cargo.
+pub proof fn extraction_keeps_the_trip(trip: Trip, file: [Page]) {
+  require split(file).has(trip)
+  claim split(trip.pages_in(file)) is [only]
+    and only.number == trip.number
+    and only.header == trip.header
 }
 
 pub fn split(file: [Page]) -> List<Trip> {
