@@ -14,6 +14,7 @@ pub fn Row.value(self, probe: Probe) -> Value {
 pub fn calibrate(trip: [Page]) -> List<Row> {
   claim every row in result { is_from_intact_block(row, trip) }
   claim result.size == trip.sum(page => rows_in(page))
+  claim has_every_row_in_order(result, trip)
 
   var rows = List<Row>()
   var current: [Calibration?; max_probes] = [none; max_probes]
@@ -22,13 +23,23 @@ pub fn calibrate(trip: [Page]) -> List<Row> {
       current[column] == latest_calibration(trip[..position], column + 1)
     }
 
+    invariant rows.size == rows_before(trip, position)
+    invariant every done in 0..position { has_rows_of_page(rows, trip, done) }
+
     :intact(record) = page else continue
     match record.body {
       :calibration(probe, correction) => current[probe - 1] = correction
       :probe_replaced(probe) => current[probe - 1] = none
       :block(block) => for index in 0..block.row_count() {
+        invariant rows.size == rows_before(trip, position) + index
+        invariant every done in 0..position { has_rows_of_page(rows, trip, done) }
+        invariant every done in 0..index {
+          is_row_at(rows[rows_before(trip, position) + done], trip, position, done)
+        }
+
         time = record.time() + block.interval() * index
         next = Row { page: position, time, values: row_values(block, index, current) }
+        prove is_row_at(next, trip, position, index)
         prove is_from_intact_block(next, trip)
         rows.push(next)
       }
@@ -49,23 +60,49 @@ fn row_values(block: Block, index: Size, current: [Calibration?; max_probes]) ->
 }
 
 spec fn rows_in(page: Page) -> Int {
-  if page is :intact(record) and record.body is :block(block) { block.row_count() } else { 0 }
+  if page is :intact(record) and record.body is :block(block) {
+    block.readings.size / block.probe_count
+  } else {
+    0
+  }
 }
 
-// Whether the row is one of an intact block's, with each reading corrected by its own calibration.
 spec fn is_from_intact_block(row: Row, trip: [Page]) -> Bool {
   row.page < trip.size
-    and trip[row.page] is :intact(record)
+    and any index in 0..rows_in(trip[row.page]) { is_row_at(row, trip, row.page, index) }
+}
+
+// Whether each row of each intact block comes straight after all the rows before it in the file.
+spec fn has_every_row_in_order(rows: [Row], trip: [Page]) -> Bool {
+  every position in 0..trip.size { has_rows_of_page(rows, trip, position) }
+}
+
+spec fn has_rows_of_page(rows: [Row], trip: [Page], position: Int) -> Bool {
+  require 0 <= position < trip.size
+
+  every index in 0..rows_in(trip[position]) {
+    rows.get(rows_before(trip, position) + index) is some(row)
+      and is_row_at(row, trip, position, index)
+  }
+}
+
+spec fn rows_before(trip: [Page], position: Int) -> Int {
+  require 0 <= position <= trip.size
+
+  trip[..position].sum(page => rows_in(page))
+}
+
+// Whether this is the block's row at `index`, with each reading corrected by its own calibration.
+spec fn is_row_at(row: Row, trip: [Page], position: Int, index: Int) -> Bool {
+  row.page == position
+    and trip.get(position) is some(:intact(record))
     and record.body is :block(block)
+    and row.time.micros() == (record.unix_seconds + index * block.interval_seconds) * 1_000_000
     and row.values.size == block.probe_count
-    and any index in 0..block.row_count() {
-      row.time == record.time() + block.interval() * index
-        and every column in 0..block.probe_count {
-          row.values[column] == value_of(
-            block.reading(index, column),
-            own_calibration(trip[..row.page], block, column),
-          )
-        }
+    and every column in 0..block.probe_count {
+      block.readings.get(index * block.probe_count + column) is some(reading)
+        and row.values[column]
+          == value_of(reading, own_calibration(trip[..position], block, column))
     }
 }
 
