@@ -70,6 +70,29 @@ spec fn qualifies(rows: [Row], first: Int, last: Int, limits: Limits) -> Bool {
   is_unbroken(rows, first, last, limits) and rows[last].time - rows[first].time >= limits.duration
 }
 
+// Whether every stretch that qualifies lies either within this period or wholly after it.
+spec fn is_first_at_full_length(period: Period, rows: [Row], limits: Limits) -> Bool {
+  every first in 0..rows.size {
+    every last in first..rows.size {
+      if qualifies(rows, first, last, limits) {
+        period.first <= first and (last <= period.last or period.last < first)
+      }
+    }
+  }
+}
+
+// Whether these are all the unbroken periods, in order, and each as long as it can be.
+pub spec fn are_periods_of(periods: [Period], rows: [Row], limits: Limits) -> Bool {
+  (every period in periods { is_unbroken(rows, period.first, period.last, limits) })
+    and (every period in periods { count_must_restart(rows, period.first, limits) })
+    and (every later in 0..periods.size {
+      every earlier in 0..later { periods[earlier].last < periods[later].first }
+    })
+    and every at in 0..rows.size {
+      if is_cold(rows[at], limits) { is_in_any(periods, at) }
+    }
+}
+
 spec fn is_in_order(rows: [Row]) -> Bool {
   every later in 0..rows.size {
     every earlier in 0..later { rows[earlier].time < rows[later].time }
@@ -94,6 +117,12 @@ pub fn assess(rows: [Row], limits: Limits) -> Assessment {
       if rows[period.first].time <= row.time <= rows[period.last].time { not is_warm(row, limits) }
     }
   }
+
+  claim if succeeds and result.qualifying is some(period) {
+    is_first_at_full_length(period, rows, limits) and result.periods.has(period)
+  }
+
+  claim if succeeds { are_periods_of(result.periods, rows, limits) }
 
   check_order(rows)
   periods = cold_periods(rows, limits)
@@ -146,11 +175,7 @@ pub fn Limits.judge_row(self, row: Row) -> Condition {
 
 fn cold_periods(rows: [Row], limits: Limits) -> List<Period> {
   proved require is_in_order(rows)
-  claim every period in result { is_unbroken(rows, period.first, period.last, limits) }
-  claim every period in result { count_must_restart(rows, period.first, limits) }
-  claim every at in 0..rows.size {
-    if is_cold(rows[at], limits) { is_in_any(result, at) }
-  }
+  claim are_periods_of(result, rows, limits)
 
   var periods = List<Period>(), has_warmed = false
   for at, row in rows {
