@@ -35,14 +35,14 @@ pub OutOfOrder is Shown {
 
 // The rule, which is written apart from the code that applies it.
 
-spec fn is_cold(row: Row, limits: Limits) -> Bool {
+pub spec fn is_cold(row: Row, limits: Limits) -> Bool {
   every probe in limits.probes {
     row.values.get(probe - 1) is some(:celsius(temperature))
       and temperature <= limits.max_temperature
   }
 }
 
-spec fn is_warm(row: Row, limits: Limits) -> Bool {
+pub spec fn is_warm(row: Row, limits: Limits) -> Bool {
   any probe in limits.probes {
     row.values.get(probe - 1) is some(value)
       and (value is :above_scale
@@ -50,7 +50,7 @@ spec fn is_warm(row: Row, limits: Limits) -> Bool {
   }
 }
 
-spec fn is_unbroken(rows: [Row], first: Int, last: Int, limits: Limits) -> Bool {
+pub spec fn is_unbroken(rows: [Row], first: Int, last: Int, limits: Limits) -> Bool {
   0 <= first <= last < rows.size
     and is_cold(rows[first], limits)
     and is_cold(rows[last], limits)
@@ -93,7 +93,7 @@ pub spec fn are_periods_of(periods: [Period], rows: [Row], limits: Limits) -> Bo
     }
 }
 
-spec fn is_in_order(rows: [Row]) -> Bool {
+pub spec fn is_in_order(rows: [Row]) -> Bool {
   every later in 0..rows.size {
     every earlier in 0..later { rows[earlier].time < rows[later].time }
   }

@@ -1,7 +1,7 @@
 // Explains the stretches of a trip that lie outside its cold periods.
 import ./calibration { Celsius, Value }
 import ./pages { Page, Probe }
-import ./periods { Limits, Period }
+import ./periods { Limits, Period, is_cold, is_warm }
 import ./rows { Row }
 
 // Some of one probe's readings.
@@ -23,6 +23,15 @@ pub data Evidence { pages: [Page], rows: [Row], limits: Limits }
 // Everything that went wrong between two neighboring periods. A missing period stands for the
 // trip's start or its end.
 pub fn Evidence.reasons_between(self, before: Period?, after: Period?) -> List<Reason> {
+  spec rows_between = @rows_between(before, after)
+  spec from_page = @page_of(before?.last) else 0
+  spec to_page = @page_of(after?.first) else @pages.size
+
+  // Nothing is left out.
+  claim has_every_long_gap(result, rows_between, @limits)
+  claim every probe in @limits.probes { has_every_fault(result, rows_between, probe, @limits) }
+  claim every position in from_page..to_page { has_event_at(result, @pages, position, @limits) }
+
   first_row = if before is some(period) { period.last } else { 0 }
   end_row = if after is some(period) { period.first + 1 } else { @rows.size }
   first_page = if before is some(period) { @rows[period.last].page } else { 0 }
@@ -41,24 +50,44 @@ pub fn Evidence.reasons_between(self, before: Period?, after: Period?) -> List<R
 
 // What happened during a period without breaking it.
 pub fn Evidence.events_during(self, period: Period) -> List<Reason> {
+  claim every position in @rows[period.first].page..@rows[period.last].page {
+    has_event_at(result, @pages, position, @limits)
+  }
+
   @events(@rows[period.first].page, @rows[period.last].page)
 }
 
 fn long_gaps(stretch: [Row], limits: Limits) -> List<Reason> {
+  claim has_every_long_gap(result, stretch, limits)
+
   var gaps = List<Reason>(), last_known: Moment? = none
-  for row in stretch {
+  spec var known_at = 0
+  for at, row in stretch {
+    invariant every last in 0..at { has_gap_ending_at(gaps, stretch, last, limits) }
+    invariant if last_known is some(time) {
+      0 <= known_at < at
+        and stretch[known_at].time == time
+        and is_known(stretch[known_at], limits)
+        and every since in known_at + 1..at { not is_known(stretch[since], limits) }
+    } else {
+      every done in 0..at { not is_known(stretch[done], limits) }
+    }
+
     if limits.judge_row(row) == :unknown { continue }
     if last_known is some(time) and row.time - time > limits.max_gap {
       gaps.push(:long_gap(time, row.time))
     }
 
     last_known = row.time
+    spec known_at = at
   }
 
   gaps
 }
 
 fn probe_faults(stretch: [Row], probe: Probe, limits: Limits) -> List<Reason> {
+  claim has_every_fault(result, stretch, probe, limits)
+
   var faults = List<Reason>()
   warm = readings_where(
     stretch,
@@ -109,8 +138,13 @@ fn Evidence.unrestored_power_cut(self, period: Period) -> Moment? {
 }
 
 fn Evidence.events(self, first_page: Size, end_page: Size) -> List<Reason> {
+  claim every position in first_page..end_page { has_event_at(result, @pages, position, @limits) }
+
   var events = List<Reason>()
   for position in first_page..end_page {
+    invariant every done in first_page..position { has_event_at(events, @pages, done, @limits) }
+    invariant if events.last() is some(:damaged_pages(first, last)) { first <= last }
+
     match @pages[position] {
       :intact(record) => match record.body {
         :power_cut => events.push(:power_cut(record.time()))
@@ -129,4 +163,71 @@ fn Evidence.events(self, first_page: Size, end_page: Size) -> List<Reason> {
   }
 
   events
+}
+
+// What has to be reported, which is written apart from the code that finds it.
+
+// The rows from the last of one period to the first of the next.
+spec fn Evidence.rows_between(self, before: Period?, after: Period?) -> [Row] {
+  first = before?.last else 0
+  last = after?.first else (@rows.size - 1)
+  if first <= last < @rows.size { @rows[first..last + 1] } else { [] }
+}
+
+spec fn Evidence.page_of(self, row: Size?) -> Size? { @rows.get(try row)?.page }
+
+spec fn has_every_long_gap(reasons: [Reason], stretch: [Row], limits: Limits) -> Bool {
+  every last in 0..stretch.size { has_gap_ending_at(reasons, stretch, last, limits) }
+}
+
+spec fn has_gap_ending_at(reasons: [Reason], stretch: [Row], last: Int, limits: Limits) -> Bool {
+  every first in 0..last {
+    if is_long_gap(stretch, first, last, limits) {
+      reasons.has(:long_gap(stretch[first].time, stretch[last].time))
+    }
+  }
+}
+
+spec fn is_long_gap(stretch: [Row], first: Int, last: Int, limits: Limits) -> Bool {
+  0 <= first < last < stretch.size
+    and is_known(stretch[first], limits)
+    and is_known(stretch[last], limits)
+    and stretch[last].time - stretch[first].time > limits.max_gap
+    and every at in first + 1..last { not is_known(stretch[at], limits) }
+}
+
+spec fn is_known(row: Row, limits: Limits) -> Bool { is_cold(row, limits) or is_warm(row, limits) }
+
+spec fn has_every_fault(reasons: [Reason], stretch: [Row], probe: Probe, limits: Limits) -> Bool {
+  every row in stretch {
+    (row.value(probe) is :celsius(temperature) and temperature <= limits.max_temperature)
+      or any reason in reasons { names_fault(reason, probe, row.value(probe), limits) }
+  }
+}
+
+spec fn names_fault(reason: Reason, probe: Probe, value: Value, limits: Limits) -> Bool {
+  match reason {
+    :too_warm(found, peak) => found.probe == probe
+      and value is :celsius(temperature)
+      and limits.max_temperature < temperature <= peak
+    :above_scale(found) => found.probe == probe and value is :above_scale
+    :no_signal(found) => found.probe == probe and value is :no_signal
+    :uncalibrated(found) => found.probe == probe and value is :uncalibrated
+    :not_fitted(found) => found.probe == probe and value is :not_fitted
+    :long_gap(_, _) | :power_cut(_) | :probe_replaced(_, _) | :damaged_pages(_, _) => false
+  }
+}
+
+spec fn has_event_at(reasons: [Reason], trip: [Page], position: Int, limits: Limits) -> Bool {
+  page = trip.get(position) else return false
+  :intact(record) = page else return any reason in reasons {
+    reason is :damaged_pages(first, last) and first <= position <= last
+  }
+
+  match record.body {
+    :power_cut => reasons.has(:power_cut(record.time()))
+    :probe_replaced(probe) =>
+      not limits.probes.has(probe) or reasons.has(:probe_replaced(probe, record.time()))
+    :header(_) | :calibration(_, _) | :block(_) | :power_restored => true
+  }
 }
