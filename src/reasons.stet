@@ -1,6 +1,6 @@
 // Explains the stretches of a trip that lie outside its cold periods.
 import ./calibration { Celsius, Value }
-import ./pages { Page, Probe }
+import ./pages { Body, Page, Probe }
 import ./periods { Limits, Period, is_cold, is_warm }
 import ./rows { Row }
 
@@ -32,6 +32,13 @@ pub fn Evidence.reasons_between(self, before: Period?, after: Period?) -> List<R
   claim every probe in @limits.probes { has_every_fault(result, rows_between, probe, @limits) }
   claim every position in from_page..to_page { has_event_at(result, @pages, position, @limits) }
 
+  // Nothing is made up. An event may date from the period that it ended.
+  claim every reason in result {
+    shows_in_rows(reason, rows_between, @limits)
+      or shows_in_pages(reason, @pages, @page_of(before?.first) else 0, from_page, @limits)
+      or shows_in_pages(reason, @pages, from_page, to_page, @limits)
+  }
+
   first_row = if before is some(period) { period.last } else { 0 }
   end_row = if after is some(period) { period.first + 1 } else { @rows.size }
   first_page = if before is some(period) { @rows[period.last].page } else { 0 }
@@ -50,15 +57,17 @@ pub fn Evidence.reasons_between(self, before: Period?, after: Period?) -> List<R
 
 // What happened during a period without breaking it.
 pub fn Evidence.events_during(self, period: Period) -> List<Reason> {
-  claim every position in @rows[period.first].page..@rows[period.last].page {
-    has_event_at(result, @pages, position, @limits)
-  }
+  spec from_page = @rows[period.first].page
+  spec to_page = @rows[period.last].page
+  claim every position in from_page..to_page { has_event_at(result, @pages, position, @limits) }
+  claim every event in result { shows_in_pages(event, @pages, from_page, to_page, @limits) }
 
   @events(@rows[period.first].page, @rows[period.last].page)
 }
 
 fn long_gaps(stretch: [Row], limits: Limits) -> List<Reason> {
   claim has_every_long_gap(result, stretch, limits)
+  claim every gap in result { shows_in_rows(gap, stretch, limits) }
 
   var gaps = List<Reason>(), last_known: Moment? = none
   spec var known_at = 0
@@ -86,7 +95,9 @@ fn long_gaps(stretch: [Row], limits: Limits) -> List<Reason> {
 }
 
 fn probe_faults(stretch: [Row], probe: Probe, limits: Limits) -> List<Reason> {
+  proved require limits.probes.has(probe)
   claim has_every_fault(result, stretch, probe, limits)
+  claim every fault in result { shows_in_rows(fault, stretch, limits) }
 
   var faults = List<Reason>()
   warm = readings_where(
@@ -95,19 +106,24 @@ fn probe_faults(stretch: [Row], probe: Probe, limits: Limits) -> List<Reason> {
     value => value is :celsius(_) and limits.judge_value(value) == :warm,
   )
   if warm is some(found) { faults.push(:too_warm(found, peak(stretch, probe))) }
+  prove every fault in faults { shows_in_rows(fault, stretch, limits) }
   if readings_where(stretch, probe, value => value is :above_scale) is some(found) {
+    prove sums_up(found, :above_scale(found), stretch, limits)
     faults.push(:above_scale(found))
   }
 
   if readings_where(stretch, probe, value => value is :no_signal) is some(found) {
+    prove sums_up(found, :no_signal(found), stretch, limits)
     faults.push(:no_signal(found))
   }
 
   if readings_where(stretch, probe, value => value is :uncalibrated) is some(found) {
+    prove sums_up(found, :uncalibrated(found), stretch, limits)
     faults.push(:uncalibrated(found))
   }
 
   if readings_where(stretch, probe, value => value is :not_fitted) is some(found) {
+    prove sums_up(found, :not_fitted(found), stretch, limits)
     faults.push(:not_fitted(found))
   }
 
@@ -122,12 +138,21 @@ fn readings_where(stretch: [Row], probe: Probe, matches: fn(Value) -> Bool) -> R
 }
 
 fn peak(stretch: [Row], probe: Probe) -> Celsius {
+  claim any row in stretch { row.value(probe) == :celsius(result) }
+  claim every row in stretch {
+    if row.value(probe) is :celsius(temperature) { temperature <= result }
+  }
+
   temperatures = stretch.filter_map(row => row.value(probe).temperature())
   temperatures.max() else panic("a probe that was too warm has a temperature")
 }
 
 // A logger on its battery may record cold rows for hours after the cut that ends their period.
 fn Evidence.unrestored_power_cut(self, period: Period) -> Moment? {
+  claim if result is some(time) {
+    is_recorded(:power_cut, time, @pages, @rows[period.first].page, @rows[period.last].page)
+  }
+
   for page in reverse @pages[@rows[period.first].page..@rows[period.last].page] {
     :intact(record) = page else continue
     if record.body is :power_restored { return none }
@@ -139,11 +164,12 @@ fn Evidence.unrestored_power_cut(self, period: Period) -> Moment? {
 
 fn Evidence.events(self, first_page: Size, end_page: Size) -> List<Reason> {
   claim every position in first_page..end_page { has_event_at(result, @pages, position, @limits) }
+  claim every event in result { shows_in_pages(event, @pages, first_page, end_page, @limits) }
 
   var events = List<Reason>()
   for position in first_page..end_page {
     invariant every done in first_page..position { has_event_at(events, @pages, done, @limits) }
-    invariant if events.last() is some(:damaged_pages(first, last)) { first <= last }
+    invariant every event in events { shows_in_pages(event, @pages, first_page, end_page, @limits) }
 
     match @pages[position] {
       :intact(record) => match record.body {
@@ -229,5 +255,52 @@ spec fn has_event_at(reasons: [Reason], trip: [Page], position: Int, limits: Lim
     :probe_replaced(probe) =>
       not limits.probes.has(probe) or reasons.has(:probe_replaced(probe, record.time()))
     :header(_) | :calibration(_, _) | :block(_) | :power_restored => true
+  }
+}
+
+// What may be reported.
+
+spec fn shows_in_rows(reason: Reason, stretch: [Row], limits: Limits) -> Bool {
+  match reason {
+    :too_warm(found, peak) => sums_up(found, reason, stretch, limits)
+      and any row in stretch { row.value(found.probe) == :celsius(peak) }
+    :above_scale(found) | :no_signal(found) | :uncalibrated(found) | :not_fitted(found) =>
+      sums_up(found, reason, stretch, limits)
+    :long_gap(from, to) => any last in 0..stretch.size {
+      any first in 0..last {
+        is_long_gap(stretch, first, last, limits)
+          and from == stretch[first].time
+          and to == stretch[last].time
+      }
+    }
+    :power_cut(_) | :probe_replaced(_, _) | :damaged_pages(_, _) => false
+  }
+}
+
+// Whether a required probe has this fault in just so many rows, with these first and last times.
+spec fn sums_up(found: Readings, fault: Reason, stretch: [Row], limits: Limits) -> Bool {
+  probe = found.probe
+  limits.probes.has(probe)
+    and found.count == stretch.count(row => names_fault(fault, probe, row.value(probe), limits))
+    and stretch.first_where(row => names_fault(fault, probe, row.value(probe), limits))?.time
+      == found.from
+    and stretch.last_where(row => names_fault(fault, probe, row.value(probe), limits))?.time
+      == found.to
+}
+
+spec fn shows_in_pages(reason: Reason, trip: [Page], from: Int, to: Int, limits: Limits) -> Bool {
+  match reason {
+    :power_cut(time) => is_recorded(:power_cut, time, trip, from, to)
+    :probe_replaced(probe, time) =>
+      limits.probes.has(probe) and is_recorded(:probe_replaced(probe), time, trip, from, to)
+    :damaged_pages(first, last) => from <= first <= last < to
+      and every position in first..=last { trip.get(position) is some(:damaged(_)) }
+    else => false
+  }
+}
+
+spec fn is_recorded(event: Body, time: Moment, trip: [Page], from: Int, to: Int) -> Bool {
+  any position in from..to {
+    trip.get(position) is some(:intact(record)) and record.body == event and record.time() == time
   }
 }
