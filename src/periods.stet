@@ -50,7 +50,7 @@ pub spec fn is_warm(row: Row, limits: Limits) -> Bool {
   }
 }
 
-pub spec fn is_unbroken(rows: [Row], first: Int, last: Int, limits: Limits) -> Bool {
+spec fn is_unbroken(rows: [Row], first: Int, last: Int, limits: Limits) -> Bool {
   0 <= first <= last < rows.size
     and is_cold(rows[first], limits)
     and is_cold(rows[last], limits)
@@ -91,6 +91,20 @@ pub spec fn are_periods_of(periods: [Period], rows: [Row], limits: Limits) -> Bo
     and every at in 0..rows.size {
       if is_cold(rows[at], limits) { is_in_any(periods, at) }
     }
+}
+
+// Whether these are two cold rows with none between them, which no period could join.
+pub spec fn restarts_between(rows: [Row], from: Int, to: Int, limits: Limits) -> Bool {
+  0 <= from < to < rows.size
+    and is_cold(rows[from], limits)
+    and is_cold(rows[to], limits)
+    and (every at in from + 1..to { not is_cold(rows[at], limits) })
+    and not is_unbroken(rows, from, to, limits)
+}
+
+pub proof fn neighbors_have_a_restart(periods: [Period], next: Int, rows: [Row], limits: Limits) {
+  require are_periods_of(periods, rows, limits), 1 <= next < periods.size
+  claim restarts_between(rows, periods[next - 1].last, periods[next].first, limits)
 }
 
 pub spec fn is_in_order(rows: [Row]) -> Bool {

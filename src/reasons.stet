@@ -1,7 +1,7 @@
 // Explains the stretches of a trip that lie outside its cold periods.
 import ./calibration { Celsius, Value }
 import ./pages { Body, Page, Probe }
-import ./periods { Limits, Period, is_cold, is_warm }
+import ./periods { Limits, Period, is_cold, is_warm, restarts_between }
 import ./rows { Row }
 
 // Some of one probe's readings.
@@ -37,6 +37,15 @@ pub fn Evidence.reasons_between(self, before: Period?, after: Period?) -> List<R
     shows_in_rows(reason, rows_between, @limits)
       or shows_in_pages(reason, @pages, @page_of(before?.first) else 0, from_page, @limits)
       or shows_in_pages(reason, @pages, from_page, to_page, @limits)
+  }
+
+  // A restart is never put down to an event alone, or to nothing.
+  claim if before is some(ended)
+      and after is some(begun)
+      and restarts_between(@rows, ended.last, begun.first, @limits) {
+    any reason in result { is_cause(reason) }
+  } by {
+    restart_has_warmth_or_gap(@rows, before?.last else 0, after?.first else 0, @limits)
   }
 
   first_row = if before is some(period) { period.last } else { 0 }
@@ -303,4 +312,15 @@ spec fn is_recorded(event: Body, time: Moment, trip: [Page], from: Int, to: Int)
   any position in from..to {
     trip.get(position) is some(:intact(record)) and record.body == event and record.time() == time
   }
+}
+
+// Whether this is enough by itself to restart the count.
+spec fn is_cause(reason: Reason) -> Bool {
+  reason is :too_warm(_, _) | :above_scale(_) | :long_gap(_, _)
+}
+
+proof fn restart_has_warmth_or_gap(rows: [Row], from: Int, to: Int, limits: Limits) {
+  require restarts_between(rows, from, to, limits)
+  claim is_long_gap(rows[from..to + 1], 0, to - from, limits)
+    or any row in rows[from..to + 1] { is_warm(row, limits) }
 }

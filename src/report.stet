@@ -1,20 +1,65 @@
 // Writes the report of a check: the requirement, the trip's story in order, and then the verdict.
-import ./periods { Assessment, Limits, Period }
+import ./periods { Assessment, Limits, Period, are_periods_of }
 import ./reasons { Evidence, Readings, Reason }
 import ./trips { Trip }
 import ./wording { span, timestamp, trip_title }
 
 pub fn lines(trip: Trip, evidence: Evidence, assessment: Assessment) -> List<Text> {
+  proved require are_periods_of(assessment.periods, evidence.rows, evidence.limits)
+
+  spec found = assessment.periods
+
+  // Each restart has its heading, and then a line for each of its reasons.
+  claim every next in 1..found.size {
+    has_restart(result, interruption(evidence, found[next - 1], found[next]))
+  }
+
+  claim result.last() == verdict(evidence, assessment)
+
   var report: List<Text> = [trip_title(trip), requirement(evidence.limits), ""]
   var before: Period? = none
-  for period in assessment.periods {
-    report.append(interruption(evidence, before, period))
+  for index, period in assessment.periods {
+    invariant before == found.get(index - 1)
+    invariant every next in 1..index {
+      has_restart(report, interruption(evidence, found[next - 1], found[next]))
+    }
+
+    proof if index > 0 {
+      periods.neighbors_have_a_restart(found, index, evidence.rows, evidence.limits)
+    }
+
+    section = interruption(evidence, before, period)
+    proof if index > 0 { appending_adds_a_restart(report, section) }
+    report.append(section)
     report.append(cold_period(evidence, period))
     before = period
   }
 
   report.append(interruption(evidence, before, none))
   report + ["", verdict(evidence, assessment)]
+}
+
+spec fn has_restart(report: [Text], section: [Text]) -> Bool {
+  opaque
+
+  section.first() == "count restarted:"
+    and any at in 0..=report.size - section.size { report[at..at + section.size] == section }
+}
+
+proof fn appending_adds_a_restart(report: [Text], section: [Text]) {
+  require section.first() == "count restarted:"
+  claim has_restart(report + section, section)
+
+  prove (report + section)[report.size..report.size + section.size] == section
+}
+
+proof fn appending_keeps_a_restart(report: [Text], more: [Text], section: [Text]) {
+  about has_restart(report + more, section)
+  claim if has_restart(report, section) { has_restart(report + more, section) }
+
+  prove every at in 0..=report.size - section.size {
+    (report + more)[at..at + section.size] == report[at..at + section.size]
+  }
 }
 
 fn requirement(limits: Limits) -> Text {
@@ -25,6 +70,13 @@ fn requirement(limits: Limits) -> Text {
 }
 
 fn interruption(evidence: Evidence, before: Period?, after: Period?) -> List<Text> {
+  spec given = evidence.reasons_between(before, after)
+  claim if not given.is_empty() {
+    result.size == given.size + 1
+      and result[0] == heading(before is not none, after is not none)
+      and every index, reason in given { result[index + 1] == "  {describe(reason)}" }
+  }
+
   found = evidence.reasons_between(before, after)
   if found.is_empty() { return [] }
   var section: List<Text> = [heading(before is not none, after is not none)]
@@ -67,6 +119,12 @@ fn extent(evidence: Evidence, period: Period) -> Text {
 }
 
 fn verdict(evidence: Evidence, assessment: Assessment) -> Text {
+  claim if assessment.qualifying is some(period) {
+    result == "QUALIFIES: {extent(evidence, period)}"
+  } else {
+    result.starts_with("DOES NOT QUALIFY: ")
+  }
+
   if assessment.qualifying is some(period) { return "QUALIFIES: {extent(evidence, period)}" }
   longest = assessment.periods.map(period => period.length(evidence.rows)).max()
     else return "DOES NOT QUALIFY: no reading shows every required probe cold"
