@@ -12,6 +12,7 @@ import ./report
 import ./rows
 import ./samples { Scenario }
 import ./trips { Trip }
+import ./verdicts { verdict_for }
 
 // No file is ever replaced or removed.
 claim never uses files except [io.read, io.save_new]
@@ -51,6 +52,19 @@ data CheckOptions {
 
 CheckOptions is cli.Cli { probes as "--probes LIST", max_temp as "--max-temp CELSIUS" }
 
+spec fn CheckOptions.verdict_on(self, file: [u8]) -> Bool? {
+  verdict_for(file, @trip, @as_limits())
+}
+
+spec fn CheckOptions.as_limits(self) -> Limits {
+  Limits {
+    probes: @probes.probes,
+    max_temperature: @max_temp,
+    duration: @duration,
+    max_gap: @max_gap,
+  }
+}
+
 data ExtractOptions {
   trip: u16?,     // the trip to copy, if the file has several
   out: cli.File,  // the new file
@@ -81,8 +95,13 @@ ProbeList is Shown, FromText {
 }
 
 type LoggerFile { bytes: List<u8>, pages: List<Page>, trips: List<Trip> }
+  claim @pages == pages.decode_file(@bytes) and @trips == trips.split(@pages)
 
 fn load(file: cli.File) -> LoggerFile {
+  claim if succeeds {
+    any io.read(path, _) returned read_bytes { path == file.path() and read_bytes == result.bytes }
+  }
+
   bytes = io.read(file.path())
   decoded = pages.decode_file(bytes)
   found = trips.split(decoded)
@@ -117,6 +136,10 @@ fn decode(file: LoggerFile, options: DecodeOptions) {
 
 // Prints the report, and returns whether the trip qualifies.
 fn check(file: LoggerFile, options: CheckOptions) -> Bool {
+  spec expected = options.verdict_on(file.bytes)
+  claim if succeeds { expected == result }
+  claim if fails { expected is none or io.save_new failed _ }
+
   limits = Limits {
     probes: options.probes.probes,
     max_temperature: options.max_temp,
@@ -127,6 +150,9 @@ fn check(file: LoggerFile, options: CheckOptions) -> Bool {
   trip = trips.choose(file.trips, options.trip)
   trip_pages = trip.pages_in(file.pages)
   trip_rows = rows.calibrate(trip_pages)
+  prove verdicts.trip_for(file.bytes, options.trip) == trip
+  prove verdicts.rows_of(file.bytes, trip) == trip_rows
+  prove options.as_limits() == limits
   assessment = periods.assess(trip_rows, limits)
 
   // This comes first, so that no verdict is printed if the trip can't be saved.
@@ -155,6 +181,24 @@ fn run(command: Command) -> u8 {
 }
 
 fn main() -> u8 {
+  // `check` exits with 0 only if the named file's bytes qualify, and with 1 only if they don't.
+  claim cli.read<Command> failed _ or any cli.read<Command>(_, _, _, _, _) returned asked {
+    if asked is :check(file, options) and result != 2 {
+      result <= 1 and any io.read(path, _) returned bytes {
+        path == file.path() and options.verdict_on(bytes) == (result == 0)
+      }
+    }
+  }
+
+  // A verdict is never withheld, unless the trip couldn't be saved.
+  claim cli.read<Command> failed _ or any cli.read<Command>(_, _, _, _, _) returned asked {
+    if asked is :check(file, options) and result == 2 {
+      io.read failed _ or io.save_new failed _ or any io.read(path, _) returned bytes {
+        path == file.path() and options.verdict_on(bytes) is none
+      }
+    }
+  }
+
   command = cli.read<Command>("coldcheck", reject_repeats: true) catch e { return cli.report(e) }
   run(command) catch e {
     io.report(error_code, "coldcheck: {system.unquoted_line("{e}")}")

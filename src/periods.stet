@@ -66,7 +66,7 @@ spec fn is_cold_again_in_time(rows: [Row], at: Int, last: Int, limits: Limits) -
   }
 }
 
-spec fn qualifies(rows: [Row], first: Int, last: Int, limits: Limits) -> Bool {
+pub spec fn qualifies(rows: [Row], first: Int, last: Int, limits: Limits) -> Bool {
   is_unbroken(rows, first, last, limits) and rows[last].time - rows[first].time >= limits.duration
 }
 
