@@ -12,7 +12,7 @@ import ./report
 import ./rows
 import ./samples { Scenario }
 import ./trips { Trip }
-import ./verdicts { verdict_for }
+import ./verdicts { is_extract_of, rows_of, trip_for, verdict_for }
 
 // No file is ever replaced or removed.
 claim never uses files except [io.read, io.save_new]
@@ -140,6 +140,20 @@ fn check(file: LoggerFile, options: CheckOptions) -> Bool {
   claim if succeeds { expected == result }
   claim if fails { expected is none or io.save_new failed _ }
 
+  // It prints that same trip's whole report, or else nothing.
+  claim if fails { Console.print never called }
+  claim if succeeds {
+    any report.lines(_, _, _) returned lines { io.printed() == text_of(lines) }
+  }
+
+  claim before report.lines(shown, evidence, assessment) {
+    trip_for(file.bytes, options.trip) == shown
+      and evidence.pages == file.pages[shown.first_page..shown.end_page]
+      and evidence.rows == rows_of(file.bytes, shown)
+      and evidence.limits == options.as_limits()
+      and assessment == periods.assess(evidence.rows, evidence.limits)
+  }
+
   limits = Limits {
     probes: options.probes.probes,
     max_temperature: options.max_temp,
@@ -150,8 +164,8 @@ fn check(file: LoggerFile, options: CheckOptions) -> Bool {
   trip = trips.choose(file.trips, options.trip)
   trip_pages = trip.pages_in(file.pages)
   trip_rows = rows.calibrate(trip_pages)
-  prove verdicts.trip_for(file.bytes, options.trip) == trip
-  prove verdicts.rows_of(file.bytes, trip) == trip_rows
+  prove trip_for(file.bytes, options.trip) == trip
+  prove rows_of(file.bytes, trip) == trip_rows
   prove options.as_limits() == limits
   assessment = periods.assess(trip_rows, limits)
 
@@ -159,9 +173,17 @@ fn check(file: LoggerFile, options: CheckOptions) -> Bool {
   if options.out is some(out) { io.save_new(out.path(), trip.bytes_in(file.bytes)) }
 
   evidence = Evidence { pages: trip_pages, rows: trip_rows, limits }
-  for line in report.lines(trip, evidence, assessment) { Console.print(line) }
+  print_lines(report.lines(trip, evidence, assessment))
   assessment.qualifying is not none
 }
+
+fn print_lines(lines: [Text]) {
+  claim io.printed() == text_of(lines)
+
+  for line in lines { Console.print(line) }
+}
+
+spec fn text_of(lines: [Text]) -> [u8] { lines.flat_map(line => "{line}\n".bytes) }
 
 fn extract(file: LoggerFile, options: ExtractOptions) {
   trip = trips.choose(file.trips, options.trip)
@@ -169,6 +191,24 @@ fn extract(file: LoggerFile, options: ExtractOptions) {
 }
 
 fn run(command: Command) -> u8 {
+  // All that's saved is a sample or the chosen trip's own bytes, and only where --out says.
+  claim before io.save_new(path, saved, _) {
+    match command {
+      :sample(options) => path == options.out.path()
+      :check(file, options) =>
+        options.out is some(out) and path == out.path() and was_read_from(file, options.trip, saved)
+      :extract(file, options) =>
+        path == options.out.path() and was_read_from(file, options.trip, saved)
+      :trips(_) | :decode(_, _) => false
+    }
+  }
+
+  claim if succeeds
+      and (command is :extract(_, _)
+        or (command is :check(_, options) and options.out is not none)) {
+    io.save_new returned _
+  }
+
   match command {
     :sample(options) => write_sample(options)
     :trips(file) => list_trips(load(file))
@@ -178,6 +218,10 @@ fn run(command: Command) -> u8 {
   }
 
   0
+}
+
+spec fn was_read_from(file: cli.File, trip: u16?, saved: [u8]) -> Bool {
+  any io.read(path, _) returned bytes { path == file.path() and is_extract_of(saved, bytes, trip) }
 }
 
 fn main() -> u8 {

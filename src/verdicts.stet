@@ -22,3 +22,9 @@ pub spec fn rows_of(file: [u8], trip: Trip) -> [Row] {
   if trip.end_page > decoded.size { return [] }
   rows.calibrate(decoded[trip.first_page..trip.end_page])
 }
+
+pub spec fn is_extract_of(saved: [u8], file: [u8], number: u16?) -> Bool {
+  trip_for(file, number) is some(trip)
+    and appears_at(file, saved, trip.first_page * 128)
+    and saved.size == min(trip.end_page * 128, file.size) - trip.first_page * 128
+}
