@@ -54,8 +54,7 @@ pub spec fn holds_record(page: [u8], record: Record) -> Bool {
         and probe == page[10]
         and correction.number == u16_at(page, 11)
         and correction.gain == u16_at(page, 13)
-        and correction.offset_hundredths
-          == u16_at(page, 15) - if page[15] < 128 { 0 } else { 65_536 }
+        and correction.offset_hundredths == i16_at(page, 15)
       :block(block) => page[3] == 'B' and holds_block(page, block)
       :power_cut => page[3] == 'P'
       :power_restored => page[3] == 'O'
@@ -76,7 +75,7 @@ spec fn holds_block(page: [u8], block: Block) -> Bool {
 }
 
 // Two readings make one number of three bytes.
-spec fn reading_at(page: [u8], index: Int) -> Int {
+pub spec fn reading_at(page: [u8], index: Int) -> Int {
   require page.size == 128, 0 <= index < 60
 
   at = 30 + index / 2 * 3
@@ -84,10 +83,16 @@ spec fn reading_at(page: [u8], index: Int) -> Int {
   if index % 2 == 0 { pair / 4096 } else { pair % 4096 }
 }
 
-spec fn u16_at(page: [u8], at: Int) -> Int {
+pub spec fn u16_at(page: [u8], at: Int) -> Int {
   require 0 <= at, at + 2 <= page.size
 
   Int(page[at]) * 256 + page[at + 1]
+}
+
+pub spec fn i16_at(page: [u8], at: Int) -> Int {
+  require 0 <= at, at + 2 <= page.size
+
+  u16_at(page, at) - if page[at] < 128 { 0 } else { 65_536 }
 }
 
 spec fn label_at(page: [u8], at: Int) -> [u8] {

@@ -125,3 +125,28 @@ spec fn latest_calibration(earlier: [Page], probe: Int) -> Calibration? {
 
   latest_calibration(earlier[..earlier.size - 1], probe)
 }
+
+pub proof fn no_row_is_lost(trip: [Page], position: Int, index: Int) {
+  require 0 <= position < trip.size, 0 <= index < rows_in(trip[position])
+  claim any row in calibrate(trip) { is_row_at(row, trip, position, index) }
+
+  prove has_rows_of_page(calibrate(trip), trip, position)
+  prove is_row_at(calibrate(trip)[rows_before(trip, position) + index], trip, position, index)
+}
+
+// A calibration lasts until its probe is calibrated again or replaced.
+pub proof fn calibration_lasts(earlier: [Page], from: Int, probe: Int) {
+  require 0 <= from < earlier.size
+  require every at in from + 1..earlier.size {
+    if earlier[at] is :intact(record)
+        and record.body is :calibration(changed, _) | :probe_replaced(changed) {
+      changed != probe
+    }
+  }
+
+  claim if earlier[from] is :intact(record)
+      and record.body is :calibration(calibrated, correction)
+      and calibrated == probe {
+    latest_calibration(earlier, probe) == correction
+  }
+}

@@ -1,6 +1,7 @@
 // What a file's bytes say of a shipment. This joins the steps for main's claims, and is never run.
-import ./pages
-import ./periods { Limits, is_in_order, qualifies }
+import ./layout { is_intact, page_at, reading_at, u16_at }
+import ./pages { Probe }
+import ./periods { Limits, Period, is_in_order, qualifies }
 import ./rows { Row }
 import ./trips { Trip, is_asked_for }
 
@@ -27,4 +28,83 @@ pub spec fn is_extract_of(saved: [u8], file: [u8], number: u16?) -> Bool {
   trip_for(file, number) is some(trip)
     and appears_at(file, saved, trip.first_page * 128)
     and saved.size == min(trip.end_page * 128, file.size) - trip.first_page * 128
+}
+
+// One reading, as the file's pages that hold it and its calibration, its row there and its probe.
+pub data Place { block: Size, calibration: Size, row: Size, probe: Probe }
+
+// Warm fruit is never released. This is worded from the file's bytes, as an inspector would read
+// them: pick any reading of a required probe that's dated within the qualifying period.
+pub proof fn no_inspector_finds_a_warm_reading(
+  file: [u8],
+  trip: Trip,
+  limits: Limits,
+  period: Period,
+  place: Place,
+) {
+  require trip.end_page <= pages.decode_file(file).size
+  require is_in_order(rows_of(file, trip)),
+    qualifies(rows_of(file, trip), period.first, period.last, limits)
+  require trip.first_page <= place.block < trip.end_page,
+    has_reading(file, place),
+    limits.probes.has(place.probe)
+  require rows_of(file, trip)[period.first].time.micros()
+    <= seconds_at(file, place) * 1_000_000
+    <= rows_of(file, trip)[period.last].time.micros()
+
+  spec block = page_at(file, place.block)
+  spec correction = page_at(file, place.calibration)
+  spec reading = reading_at(block, place.row * block[12] + place.probe - 1)
+  claim reading != 4095
+  claim if reading != 0 and trip.first_page <= place.calibration and has_calibration(file, place) {
+    (reading - 1000) * u16_at(correction, 13) + layout.i16_at(correction, 15) * 10_000
+      <= limits.max_temperature.units * 10_000
+  }
+
+  decoded = pages.decode_file(file)
+  trip_pages = decoded[trip.first_page..trip.end_page]
+  position = place.block - trip.first_page
+  prove layout.is_read_from(trip_pages[position], block)
+  rows.no_row_is_lost(trip_pages, position, place.row)
+  if trip.first_page <= place.calibration and has_calibration(file, place) {
+    prove every at in 0..position {
+      layout.is_read_from(trip_pages[at], page_at(file, trip.first_page + at))
+    }
+
+    prove layout.is_read_from(trip_pages[place.calibration - trip.first_page], correction)
+    rows.calibration_lasts(trip_pages[..position], place.calibration - trip.first_page, place.probe)
+  }
+}
+
+spec fn has_reading(file: [u8], place: Place) -> Bool {
+  block = page_at(file, place.block)
+  is_intact(block)
+    and block[3] == 'B'
+    and place.probe <= block[12]
+    and place.row < block[13] / block[12]
+}
+
+spec fn seconds_at(file: [u8], place: Place) -> Int {
+  require has_reading(file, place)
+
+  block = page_at(file, place.block)
+  u16_at(block, 6) * 65_536 + u16_at(block, 8) + place.row * u16_at(block, 10)
+}
+
+// Whether the calibration is the one that the block names, and the last record of that probe.
+spec fn has_calibration(file: [u8], place: Place) -> Bool {
+  require has_reading(file, place)
+
+  correction = page_at(file, place.calibration)
+  place.calibration < place.block
+    and is_about(correction, place.probe)
+    and correction[3] == 'C'
+    and u16_at(correction, 11) == u16_at(page_at(file, place.block), 12 + 2 * place.probe)
+    and every at in place.calibration + 1..place.block {
+      not is_about(page_at(file, at), place.probe)
+    }
+}
+
+spec fn is_about(page: [u8], probe: Probe) -> Bool {
+  is_intact(page) and page[3] is 'C' | 'R' and page[10] == probe
 }
