@@ -1,4 +1,6 @@
 // Shows what a trip recorded, without judging it.
+must not panic
+
 import ./calibration { Celsius, Value }
 import ./pages { Body, Page }
 import ./rows
@@ -8,6 +10,8 @@ import ./wording { timestamp, trip_title }
 type GainFactor = Decimal(4)
 
 pub fn summary(trip: Trip, file: [Page]) -> Text {
+  proved require trip.end_page <= file.size
+
   trip_pages = trip.pages_in(file)
   trip_rows = rows.calibrate(trip_pages)
   var line = "{trip_title(trip)}, {trip_rows.size.with_noun("row", "rows")}"
@@ -25,6 +29,8 @@ pub fn summary(trip: Trip, file: [Page]) -> Text {
 
 // Gives a line for each row of temperatures, and for each page that has no rows.
 pub fn each_line(trip: Trip, file: [Page], print: fn(Str)) {
+  proved require trip.end_page <= file.size
+
   print(trip_title(trip))
   trip_pages = trip.pages_in(file)
   trip_rows = rows.calibrate(trip_pages)

@@ -136,6 +136,8 @@ fn decode(file: LoggerFile, options: DecodeOptions) {
 
 // Prints the report, and returns whether the trip qualifies.
 fn check(file: LoggerFile, options: CheckOptions) -> Bool {
+  claim never panics
+
   spec expected = options.verdict_on(file.bytes)
   claim if succeeds { expected == result }
   claim if fails { expected is none or io.save_new failed _ }
@@ -186,6 +188,8 @@ fn print_lines(lines: [Text]) {
 spec fn text_of(lines: [Text]) -> [u8] { lines.flat_map(line => "{line}\n".bytes) }
 
 fn extract(file: LoggerFile, options: ExtractOptions) {
+  claim never panics
+
   trip = trips.choose(file.trips, options.trip)
   io.save_new(options.out.path(), trip.bytes_in(file.bytes))
 }

@@ -1,8 +1,10 @@
 // Explains the stretches of a trip that lie outside its cold periods.
+must not panic
+
 import ./calibration { Celsius, Value }
 import ./pages { Body, Page, Probe }
 import ./periods { Limits, Period, is_cold, is_warm, restarts_between }
-import ./rows { Row }
+import ./rows { Row, follow_their_pages }
 
 // Some of one probe's readings.
 pub data Readings { probe: Probe, count: Size, from: Moment, to: Moment }
@@ -23,6 +25,7 @@ pub data Evidence { pages: [Page], rows: [Row], limits: Limits }
 // Everything that went wrong between two neighboring periods. A missing period stands for the
 // trip's start or its end.
 pub fn Evidence.reasons_between(self, before: Period?, after: Period?) -> List<Reason> {
+  proved require follow_their_pages(@rows, @pages), @has_in_order(before, after)
   spec rows_between = @rows_between(before, after)
   spec from_page = @page_of(before?.last) else 0
   spec to_page = @page_of(after?.first) else @pages.size
@@ -66,6 +69,7 @@ pub fn Evidence.reasons_between(self, before: Period?, after: Period?) -> List<R
 
 // What happened during a period without breaking it.
 pub fn Evidence.events_during(self, period: Period) -> List<Reason> {
+  proved require follow_their_pages(@rows, @pages), period.last < @rows.size
   spec from_page = @rows[period.first].page
   spec to_page = @rows[period.last].page
   claim every position in from_page..to_page { has_event_at(result, @pages, position, @limits) }
@@ -147,6 +151,7 @@ fn readings_where(stretch: [Row], probe: Probe, matches: fn(Value) -> Bool) -> R
 }
 
 fn peak(stretch: [Row], probe: Probe) -> Celsius {
+  proved require any row in stretch { row.value(probe) is :celsius(_) }
   claim any row in stretch { row.value(probe) == :celsius(result) }
   claim every row in stretch {
     if row.value(probe) is :celsius(temperature) { temperature <= result }
@@ -158,6 +163,7 @@ fn peak(stretch: [Row], probe: Probe) -> Celsius {
 
 // A logger on its battery may record cold rows for hours after the cut that ends their period.
 fn Evidence.unrestored_power_cut(self, period: Period) -> Moment? {
+  proved require follow_their_pages(@rows, @pages), period.last < @rows.size
   claim if result is some(time) {
     is_recorded(:power_cut, time, @pages, @rows[period.first].page, @rows[period.last].page)
   }
@@ -172,6 +178,7 @@ fn Evidence.unrestored_power_cut(self, period: Period) -> Moment? {
 }
 
 fn Evidence.events(self, first_page: Size, end_page: Size) -> List<Reason> {
+  proved require end_page <= @pages.size
   claim every position in first_page..end_page { has_event_at(result, @pages, position, @limits) }
   claim every event in result { shows_in_pages(event, @pages, first_page, end_page, @limits) }
 
@@ -201,6 +208,11 @@ fn Evidence.events(self, first_page: Size, end_page: Size) -> List<Reason> {
 }
 
 // What has to be reported, which is written apart from the code that finds it.
+
+pub spec fn Evidence.has_in_order(self, before: Period?, after: Period?) -> Bool {
+  (if before is some(period) { period.last < @rows.size })
+    and if after is some(period) { (before?.last else 0) <= period.first < @rows.size }
+}
 
 // The rows from the last of one period to the first of the next.
 spec fn Evidence.rows_between(self, before: Period?, after: Period?) -> [Row] {

@@ -1,12 +1,16 @@
 // Writes the report of a check: the requirement, the trip's story in order, and then the verdict.
-import ./periods { Assessment, Limits, Period, are_periods_of }
+must not panic
+
+import ./periods { Assessment, Limits, Period, are_periods_of, is_in_order }
 import ./reasons { Evidence, Readings, Reason }
+import ./rows { follow_their_pages }
 import ./trips { Trip }
 import ./wording { span, timestamp, trip_title }
 
 pub fn lines(trip: Trip, evidence: Evidence, assessment: Assessment) -> List<Text> {
   proved require are_periods_of(assessment.periods, evidence.rows, evidence.limits)
-
+  proved require is_orderly(evidence), has_fair_verdict(evidence, assessment)
+  proved require evidence.limits.duration >= 0s, evidence.limits.max_gap >= 0s
   spec found = assessment.periods
 
   // Each restart has its heading, and then a line for each of its reasons.
@@ -39,6 +43,10 @@ pub fn lines(trip: Trip, evidence: Evidence, assessment: Assessment) -> List<Tex
   report + ["", verdict(evidence, assessment)]
 }
 
+spec fn is_orderly(evidence: Evidence) -> Bool {
+  is_in_order(evidence.rows) and follow_their_pages(evidence.rows, evidence.pages)
+}
+
 spec fn has_restart(report: [Text], section: [Text]) -> Bool {
   opaque
 
@@ -63,6 +71,8 @@ proof fn appending_keeps_a_restart(report: [Text], more: [Text], section: [Text]
 }
 
 fn requirement(limits: Limits) -> Text {
+  proved require limits.duration >= 0s, limits.max_gap >= 0s
+
   noun = if limits.probes.size == 1 { "probe" } else { "probes" }
   numbers = limits.probes.map(probe => "{probe}").join(", ")
   "required: {noun} {numbers} at or below {limits.max_temperature} C for {span(limits.duration)},"
@@ -70,6 +80,7 @@ fn requirement(limits: Limits) -> Text {
 }
 
 fn interruption(evidence: Evidence, before: Period?, after: Period?) -> List<Text> {
+  proved require is_orderly(evidence), evidence.has_in_order(before, after)
   spec given = evidence.reasons_between(before, after)
   claim if not given.is_empty() {
     result.size == given.size + 1
@@ -92,6 +103,8 @@ table heading(was_counting: Bool, counts_afterward: Bool) -> Str {
 }
 
 fn cold_period(evidence: Evidence, period: Period) -> List<Text> {
+  proved require is_orderly(evidence), period.last < evidence.rows.size
+
   var section: List<Text> = [extent(evidence, period)]
   if period.first < period.last {
     section.push("  longest gap between cold readings: {span(longest_gap(evidence, period))}")
@@ -102,6 +115,8 @@ fn cold_period(evidence: Evidence, period: Period) -> List<Text> {
 }
 
 fn longest_gap(evidence: Evidence, period: Period) -> Duration {
+  proved require period.last < evidence.rows.size
+
   var longest = 0s, previous = evidence.rows[period.first].time
   for row in evidence.rows[period.first..period.last + 1] {
     if evidence.limits.judge_row(row) != :cold { continue }
@@ -113,12 +128,16 @@ fn longest_gap(evidence: Evidence, period: Period) -> Duration {
 }
 
 fn extent(evidence: Evidence, period: Period) -> Text {
+  proved require is_orderly(evidence), period.last < evidence.rows.size
+
   from = timestamp(evidence.rows[period.first].time)
   to = timestamp(evidence.rows[period.last].time)
   "cold from {from} to {to} ({span(period.length(evidence.rows))})"
 }
 
 fn verdict(evidence: Evidence, assessment: Assessment) -> Text {
+  proved require every period in assessment.periods { period.last < evidence.rows.size }
+  proved require is_orderly(evidence), has_fair_verdict(evidence, assessment)
   claim if assessment.qualifying is some(period) {
     result == "QUALIFIES: {extent(evidence, period)}"
   } else {
@@ -132,7 +151,17 @@ fn verdict(evidence: Evidence, assessment: Assessment) -> Text {
   "DOES NOT QUALIFY: the longest cold period is {span(longest)}, which is {span(shortfall)} short"
 }
 
+// Whether the verdict names one of the periods, or else they're all too short.
+spec fn has_fair_verdict(evidence: Evidence, assessment: Assessment) -> Bool {
+  if assessment.qualifying is some(period) { return assessment.periods.has(period) }
+  every period in assessment.periods {
+    period.last < evidence.rows.size and period.length(evidence.rows) < evidence.limits.duration
+  }
+}
+
 fn describe(reason: Reason) -> Text {
+  proved require if reason is :long_gap(from, to) { from <= to }
+
   match reason {
     :too_warm(readings, peak) => probe_line(readings, "was too warm, up to {peak} C,")
     :above_scale(readings) => probe_line(readings, "was warmer than its scale")

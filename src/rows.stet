@@ -15,6 +15,7 @@ pub fn calibrate(trip: [Page]) -> List<Row> {
   claim every row in result { is_from_intact_block(row, trip) }
   claim result.size == trip.sum(page => rows_in(page))
   claim has_every_row_in_order(result, trip)
+  claim follow_their_pages(result, trip)
 
   var rows = List<Row>()
   var current: [Calibration?; max_probes] = [none; max_probes]
@@ -70,6 +71,13 @@ spec fn rows_in(page: Page) -> Int {
 spec fn is_from_intact_block(row: Row, trip: [Page]) -> Bool {
   row.page < trip.size
     and any index in 0..rows_in(trip[row.page]) { is_row_at(row, trip, row.page, index) }
+}
+
+pub spec fn follow_their_pages(rows: [Row], trip: [Page]) -> Bool {
+  every later in 0..rows.size {
+    rows[later].page < trip.size
+      and every earlier in 0..later { rows[earlier].page <= rows[later].page }
+  }
 }
 
 // Whether each row of each intact block comes straight after all the rows before it in the file.
