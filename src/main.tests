@@ -134,6 +134,16 @@ test "each limit decides the verdict at its exact edge" with scenarios {
   })
 }
 
+test "every probe in the list is required, wherever it comes" with scenarios {
+  with_tool(() => {
+    for list in ["2,1,3", "1,2,3", "1,3,2"] {
+      outcome = check_with(2, "1,2,3", list)
+      expect outcome.exit_code == 1
+      expect outcome.stdout.contains("required: probes {list.replace(",", ", ")} at")
+    }
+  })
+}
+
 test "the verdict says how far short a trip fell" with scenarios {
   with_tool(() => {
     expect check_with(1, "14d", "17d").stdout.lines().last()
@@ -236,6 +246,10 @@ test "extracting doesn't overwrite a file, not even its input" with scenarios {
 
 test "a crash never leaves part of an extracted trip" with scenarios {
   with_tool(() => check_all_or_nothing("extract all.fcl --trip 1 --out one.fcl"))
+}
+
+test "nor does a crash while a trip is checked and extracted" with scenarios {
+  with_tool(() => check_all_or_nothing("check all.fcl --trip 1 {citrus} --out one.fcl"))
 }
 
 test "two extractions to one name act as if one ran after the other" with scenarios {

@@ -81,6 +81,34 @@ fn model_lengths(chart: Str) -> List<Int> {
   broken.split('W').filter(part => not part.is_blank()).map(part => part.trim().size - 1)
 }
 
+fn clock(hour: Int) -> Text { timestamp(Moment.epoch() + 1h * hour) }
+
+// The lines that give each cold period's times and its longest gap, and then the verdict.
+fn model_lines(chart: Str) -> List<Text> {
+  var expected = List<Text>(), first_to_qualify: Text? = none, hour = 0
+  for part in chart.replace("  ", "WW").split('W') {
+    cold = part.trim()
+    from = hour + part.size - part.trim_start().size
+    hour += part.size + 1
+    if cold.is_empty() { continue }
+
+    hours = cold.size - 1
+    line = "cold from {clock(from)} to {clock(from + hours)} ({span(1h * hours)})"
+    expected.push(line)
+    gap = if cold.has(' ') { 2 } else { 1 }
+    if hours > 0 { expected.push("  longest gap between cold readings: {gap}h") }
+    if hours >= 3 and first_to_qualify is none { first_to_qualify = line }
+  }
+
+  if first_to_qualify is some(line) { return expected + ["QUALIFIES: {line}"] }
+  why = match model_lengths(chart).max() {
+    some(hours) => "the longest cold period is {span(1h * hours)}, which is {3 - hours}h short"
+    none => "no reading shows every required probe cold"
+  }
+
+  expected + ["DOES NOT QUALIFY: {why}"]
+}
+
 fn report_of(trip: Trip, file: [pages.Page], required: Limits = limits) -> List<Text> {
   trip_rows = rows.calibrate(trip.pages_in(file))
   evidence = Evidence { pages: trip.pages_in(file), rows: trip_rows, limits: required }
@@ -106,6 +134,7 @@ test "a report has the model's periods and verdict, and explains each restart" (
   expect reported.size == lengths.size
   for index, line in reported { expect line.ends_with("({span(1h * lengths[index])})") }
   expect report[report.size - 1].starts_with("QUALIFIES") == lengths.any(hours => hours >= 3)
+  expect report.filter(line => line.contains("cold")) == model_lines(voyage.chart)
 
   expect report.count(line => line == "count restarted:") == max(lengths.size - 1, 0)
   for section in report.join("\n").split_text("count restarted:").list()[1..] {
@@ -126,4 +155,59 @@ test "no damaged page lets a failing sample qualify" {
       expect report[report.size - 1].starts_with("DOES NOT QUALIFY")
     }
   }
+}
+
+fn story_of(voyage: Voyage, required: Limits = limits) -> Text {
+  file = pages.decode_file(voyage.file)
+  report_of(trips.split(file)[0], file, required).join("\n").replace("1970-01-01T", "")
+}
+
+test "a trip with no header qualifies, and its events and later warming are still told" {
+  var voyage = Voyage {}
+  for column in 0..2 { voyage.act(:calibrate(column, 0)) }
+  for action in [Action.cold_hour, :outage, :replace(1), :calibrate(1, 0), :cold_hour, :cold_hour] {
+    voyage.act(action)
+  }
+
+  voyage.act(:hour(:off_scale, :silent))
+  for _ in 0..2 { voyage.act(:cold_hour, is_lost: true) }
+  expect story_of(voyage) == """
+    trip 1: container unknown (no intact header)
+    required: probes 1, 2 at or below 1.00 C for 3h, with no gap over 2h
+
+    cold from 00:00:00Z to 03:00:00Z (3h)
+      longest gap between cold readings: 2h
+      meanwhile, the power was cut at 01:00:00Z
+      meanwhile, probe 2 was replaced at 02:00:00Z
+    count stopped:
+      probe 1 was warmer than its scale at 04:00:00Z
+      probe 2 gave no signal at 04:00:00Z
+      the power was cut at 01:00:00Z
+      pages 10 to 11 are damaged
+
+    QUALIFIES: cold from 00:00:00Z to 03:00:00Z (3h)
+    """
+}
+
+test "a count that never began has its reasons too" {
+  var voyage = Voyage {}
+  voyage.act(:cold_hour)
+  expect story_of(voyage, Limits { ..limits, probes: [3, 1] }).lines()[3..] == [
+    "count never began:",
+    "  probe 3 wasn't fitted at 00:00:00Z",
+    "  probe 1 had no calibration at 00:00:00Z",
+    "",
+    "DOES NOT QUALIFY: no reading shows every required probe cold",
+  ]
+}
+
+test "a short gap forgives a silent probe, but not one that's above its scale" {
+  level = each(Level.silent, :off_scale)
+  var voyage = Voyage {}
+  for column in 0..2 { voyage.act(:calibrate(column, 0)) }
+  for action in [Action.cold_hour, :hour(:cold, level), :cold_hour, :cold_hour] {
+    voyage.act(action)
+  }
+
+  expect story_of(voyage).contains("QUALIFIES") == (level == :silent)
 }

@@ -40,3 +40,9 @@ test "a header begins a trip, with its own container, even if the number is the 
     Trip { number: 1, header: limes, first_page: 3, end_page: 4 },
   ]
 }
+
+// NOTES.md has this as an open question.
+test "a damaged header that repeats the last trip's number looks like any other damaged page" {
+  expect split([header(1), event(1), damaged, event(1)])
+    == [Trip { number: 1, header: lemons, first_page: 0, end_page: 4 }]
+}
