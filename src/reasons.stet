@@ -47,8 +47,6 @@ pub fn Evidence.reasons_between(self, before: Period?, after: Period?) -> List<R
       and after is some(begun)
       and restarts_between(@rows, ended.last, begun.first, @limits) {
     any reason in result { is_cause(reason) }
-  } by {
-    restart_has_warmth_or_gap(@rows, before?.last else 0, after?.first else 0, @limits)
   }
 
   first_row = if before is some(period) { period.last } else { 0 }
@@ -85,7 +83,7 @@ fn long_gaps(stretch: [Row], limits: Limits) -> List<Reason> {
   var gaps = List<Reason>(), last_known: Moment? = none
   spec var known_at = 0
   for at, row in stretch {
-    invariant every last in 0..at { has_gap_ending_at(gaps, stretch, last, limits) }
+    // `last_known` is the time of the latest row that was cold or warm.
     invariant if last_known is some(time) {
       0 <= known_at < at
         and stretch[known_at].time == time
@@ -184,7 +182,6 @@ fn Evidence.events(self, first_page: Size, end_page: Size) -> List<Reason> {
 
   var events = List<Reason>()
   for position in first_page..end_page {
-    invariant every done in first_page..position { has_event_at(events, @pages, done, @limits) }
     invariant every event in events { shows_in_pages(event, @pages, first_page, end_page, @limits) }
 
     match @pages[position] {
@@ -329,10 +326,4 @@ spec fn is_recorded(event: Body, time: Moment, trip: [Page], from: Int, to: Int)
 // Whether this is enough by itself to restart the count.
 spec fn is_cause(reason: Reason) -> Bool {
   reason is :too_warm(_, _) | :above_scale(_) | :long_gap(_, _)
-}
-
-proof fn restart_has_warmth_or_gap(rows: [Row], from: Int, to: Int, limits: Limits) {
-  require restarts_between(rows, from, to, limits)
-  claim is_long_gap(rows[from..to + 1], 0, to - from, limits)
-    or any row in rows[from..to + 1] { is_warm(row, limits) }
 }

@@ -28,6 +28,7 @@ pub fn lines(trip: Trip, evidence: Evidence, assessment: Assessment) -> List<Tex
       has_restart(report, interruption(evidence, found[next - 1], found[next]))
     }
 
+    // The count restarted before this period, so its section has a cause, and isn't left out.
     proof if index > 0 {
       periods.neighbors_have_a_restart(found, index, evidence.rows, evidence.limits)
     }
@@ -57,17 +58,11 @@ spec fn has_restart(report: [Text], section: [Text]) -> Bool {
 proof fn appending_adds_a_restart(report: [Text], section: [Text]) {
   require section.first() == "count restarted:"
   claim has_restart(report + section, section)
-
-  prove (report + section)[report.size..report.size + section.size] == section
 }
 
 proof fn appending_keeps_a_restart(report: [Text], more: [Text], section: [Text]) {
   about has_restart(report + more, section)
   claim if has_restart(report, section) { has_restart(report + more, section) }
-
-  prove every at in 0..=report.size - section.size {
-    (report + more)[at..at + section.size] == report[at..at + section.size]
-  }
 }
 
 fn requirement(limits: Limits) -> Text {

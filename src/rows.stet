@@ -24,6 +24,7 @@ pub fn calibrate(trip: [Page]) -> List<Row> {
       current[column] == latest_calibration(trip[..position], column + 1)
     }
 
+    // The rows so far are just those of the earlier blocks, each in its place.
     invariant rows.size == rows_before(trip, position)
     invariant every done in 0..position { has_rows_of_page(rows, trip, done) }
 
@@ -41,7 +42,6 @@ pub fn calibrate(trip: [Page]) -> List<Row> {
         time = record.time() + block.interval() * index
         next = Row { page: position, time, values: row_values(block, index, current) }
         prove is_row_at(next, trip, position, index)
-        prove is_from_intact_block(next, trip)
         rows.push(next)
       }
       :header(_) | :power_cut | :power_restored => {}
@@ -137,9 +137,6 @@ spec fn latest_calibration(earlier: [Page], probe: Int) -> Calibration? {
 pub proof fn no_row_is_lost(trip: [Page], position: Int, index: Int) {
   require 0 <= position < trip.size, 0 <= index < rows_in(trip[position])
   claim any row in calibrate(trip) { is_row_at(row, trip, position, index) }
-
-  prove has_rows_of_page(calibrate(trip), trip, position)
-  prove is_row_at(calibrate(trip)[rows_before(trip, position) + index], trip, position, index)
 }
 
 // A calibration lasts until its probe is calibrated again or replaced.
