@@ -8,6 +8,8 @@ import ./pages { Block, Page, Probe, max_probes }
 pub data Row { page: Size, time: Moment, values: List<Value> }
 
 pub fn Row.value(self, probe: Probe) -> Value {
+  claim result == (@values.get(probe - 1) else :not_fitted)
+
   if probe <= @values.size { @values[probe - 1] } else { :not_fitted }
 }
 
