@@ -1,6 +1,7 @@
 # Notes
 
 ## Open questions for the owner
+- **Can a logger give two trips in a row the same number?** For now it's trusted not to. If it does, and the second header is damaged, that page looks like any other damaged one. The two then count as one trip, so the first container could pass on the second's readings. Rule 5 likewise trusts that a probe's calibration numbers don't repeat within a trip.
 - **Does a short gap count toward the duration?** For now it does. A period runs from its first cold reading to its last, and may span gaps that are within the user's limit, even one left by a damaged block. It never begins or ends in a gap.
 - **Should a power cut or a replaced probe restart the count by itself?** For now neither does. They restart it only through the gap or the warm readings that they cause.
 - **Does warming after a completed period undo it?** For now it doesn't. The report still lists it.

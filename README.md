@@ -36,21 +36,45 @@ A row of readings is *cold* if every required probe has a calibrated temperature
 FORMAT.md describes the logger's file. NOTES.md has the finer rules, and the open questions.
 
 ## What's proved
+**From the file to the verdict** (src/main.stet, src/verdicts.stet)
+- Once its command line is accepted, `check` exits with 0 only if the trip that you chose, in the bytes read from the file that you named, has a qualifying period under your limits. It exits with 1 only if that trip has none.
+- It then withholds a verdict only if the file can't be read, `--out` can't be saved, or the trip is missing, in doubt or out of time order.
 - A qualifying period has no warm reading of a required probe, begins and ends with cold rows, has no gap over the limit, and lasts the required time.
-- If a trip's rows are in time order and show such a period, one is found. Rows that are out of order get no verdict.
-- Every row comes from an intact block. A page is intact only if its checksum matches, and changing any one byte of it makes it damaged.
+- Take any intact block of the trip, and read from its bytes a required probe's reading that's dated within that period. It isn't 4095, and if it has a signal and a calibration, it's within the limit before any rounding.
+- The period that's chosen is the first that qualifies, at its full length.
+- The report that's printed is made from that same trip and those limits. Its last line begins `QUALIFIES` if the trip does, and `DOES NOT QUALIFY` if it doesn't.
+
+**Pages and readings** (src/pages.stet, src/layout.stet, src/calibration.stet, src/rows.stet)
+- Each field and reading is read from the place that FORMAT.md gives it. A page is damaged exactly when FORMAT.md says so, whatever the other pages hold, and changing any one byte of an intact page damages it.
+- A trip's rows are all the rows of its intact blocks, each once, at its own time and in the file's order. A damaged page gives none.
 - A reading is corrected only with its own probe's latest calibration, and only if its block names that one and no replacement is recorded since.
-- Rounding to hundredths never moves a temperature across a limit.
+- A reading of 4095 is always warm. Rounding to hundredths never moves a temperature across a limit.
 - Unpacking twelve-bit readings undoes packing them.
-- Each page belongs to exactly one trip, unless all are damaged, and no trip holds a record with another trip's number.
-- No input can crash the code that decodes pages, calibrates readings or finds periods, short of running out of memory.
+
+**Trips** (src/trips.stet)
+- Each page belongs to exactly one trip, unless all are damaged. A new trip begins at each intact header and each change of number, and nowhere else. Its container and cargo are those of the header that opens it, or else unknown.
+- A trip is chosen exactly when it's the only one that matches.
+- Extraction saves just the chosen trip's own bytes, where `--out` says. They read back as the same pages, damage included, and as one trip with the same number, container and cargo.
 - The program only reads files and creates new ones.
 
+**Restarts** (src/reasons.stet, src/report.stet)
+- Every restart has a section in the report, with a line for each of its reasons. At least one of them is a warm probe or a gap over the limit.
+- The reasons include every fault of a required probe, every long gap, and every power cut, replaced required probe and damaged page between the two periods.
+- Every reason is true of the trip, with the right probe, count, times and peak.
+
+No file can crash the code that decodes, lists, checks, reports or extracts it, short of running out of memory.
+
+## Where the proofs stop
+- They begin with the options as parsed and the bytes as read. They end where the program asks for a file to be saved or a line to be printed. If standard output can't be written, the exit code is neither 0 nor 1.
+- They're about what the intact pages say. Nobody can know whether a damaged block held a warm reading, so only `--max-gap` limits what one may hide.
+- They take the logger's numbering on trust. If it gives two neighboring trips one number, or a probe one calibration number twice, a damaged page can hide the change. See NOTES.md.
+
 ## What's only tested
-- That each field and reading is read from, and written to, the place that FORMAT.md gives it.
-- That the options reach the proved code, and its verdict reaches the report and the exit code.
-- That the first qualifying period is the one chosen, and that every restart has its reasons.
-- That an extracted trip has the original bytes, gets the same report, and is never left half written.
-- The samples and the listings.
+- That the command line is parsed into the right trip and limits, and that doubtful ones are refused.
+- The report's wording, including how it writes times, temperatures and the container, and the order of its sections.
+- Its lines for each cold period, for what came before the first and after the last, and for how far short a trip fell.
+- That a power cut during a period is given as a reason for its end, unless the power came back first.
+- That an extracted trip gets the same report word for word, and is never left half written, and that an existing file is refused.
+- Writing pages, the samples and the listings.
 
 The file is held in memory. A year of eight probes, read every minute, is a 10 MB file and is checked in under a second. Its checksums catch accidents, and not forgery.
