@@ -145,7 +145,7 @@ fn check(file: LoggerFile, options: CheckOptions) -> Bool {
   // It prints that same trip's whole report, or else nothing.
   claim if fails { Console.print never called }
   claim if succeeds {
-    any report.lines(_, _, _) returned lines { io.printed() == text_of(lines) }
+    any report.lines(_, _, _) returned lines { was_delivered(lines) }
   }
 
   claim before report.lines(shown, evidence, assessment) {
@@ -183,6 +183,11 @@ fn print_lines(lines: [Text]) {
   claim io.printed() == text_of(lines)
 
   for line in lines { Console.print(line) }
+}
+
+// Whether just these lines reached standard output. What's only been buffered may yet be lost.
+spec fn was_delivered(lines: [Text]) -> Bool {
+  io.printed() == text_of(lines) and Console.print never called and Stdout.write never called
 }
 
 spec fn text_of(lines: [Text]) -> [u8] { lines.flat_map(line => "{line}\n".bytes) }
