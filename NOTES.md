@@ -26,4 +26,4 @@
 - A file with no intact page is refused. Lesser damage is shown, and doesn't change the exit code of `trips`, `decode` or `extract`.
 - Pages are numbered from 1 within their trip, so they keep their numbers when it's extracted.
 - No limit has a default. A repeated limit, a repeated probe or a temperature finer than a hundredth is refused.
-- `check --out` extracts the trip whether or not it qualifies. If that file can't be made, no verdict is printed.
+- `check --out` extracts the trip whether or not it qualifies. If that file can't be made, no verdict is printed. If the report then can't be written, the file stays.

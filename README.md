@@ -31,18 +31,18 @@ The last of those prints:
 
 A row of readings is *cold* if every required probe has a calibrated temperature at or below `--max-temp`, in degrees Celsius. `--max-gap` is the longest time allowed from one cold row to the next, so it has to be at least the logger's interval. A longer gap restarts the count, and so does one warm reading of a required probe.
 
-`check` exits with 0 if the trip qualifies, and 1 if it doesn't. Every command exits with 2 if it can't use its options or files.
+`check` exits with 0 if the trip qualifies, and 1 if it doesn't. Every command exits with 2 if it can't use its options or files, and so does `check` if it can't write its report. `trips` and `decode` exit with 101 if their output is lost, or quietly with 141 if its reader stops early.
 
 FORMAT.md describes the logger's file. NOTES.md has the finer rules, and the open questions.
 
 ## What's proved
 **From the file to the verdict** (src/main.stet, src/verdicts.stet)
 - Once its command line is accepted, `check` exits with 0 only if the trip that you chose, in the bytes read from the file that you named, has a qualifying period under your limits. It exits with 1 only if that trip has none.
-- It then withholds a verdict only if the file can't be read, `--out` can't be saved, or the trip is missing, in doubt or out of time order.
+- It then withholds a verdict only if the file can't be read, `--out` or the report can't be written, or the trip is missing, in doubt or out of time order.
 - A qualifying period has no warm reading of a required probe, begins and ends with cold rows, has no gap over the limit, and lasts the required time.
 - Take any intact block of the trip, and read from its bytes a required probe's reading that's dated within that period. It isn't 4095, and if it has a signal and a calibration, it's within the limit before any rounding.
 - The period that's chosen is the first that qualifies, at its full length.
-- The report that's printed is made from that same trip and those limits. Its last line begins `QUALIFIES` if the trip does, and `DOES NOT QUALIFY` if it doesn't.
+- A verdict is given only once standard output has taken the whole report, which is made from that same trip and those limits. Its last line begins `QUALIFIES` if the trip does, and `DOES NOT QUALIFY` if it doesn't.
 
 **Pages and readings** (src/pages.stet, src/layout.stet, src/calibration.stet, src/rows.stet)
 - Each field and reading is read from the place that FORMAT.md gives it. A page is damaged exactly when FORMAT.md says so, whatever the other pages hold, and changing any one byte of an intact page damages it.
@@ -65,7 +65,7 @@ FORMAT.md describes the logger's file. NOTES.md has the finer rules, and the ope
 No file can crash the code that decodes, lists, checks, reports or extracts it, short of running out of memory.
 
 ## Where the proofs stop
-- They begin with the options as parsed and the bytes as read. They end where the program asks for a file to be saved or a line to be printed. If standard output can't be written, the exit code is neither 0 nor 1.
+- They begin with the options as parsed and the bytes as read. They end where the system says that it has saved a file or taken the report.
 - They're about what the intact pages say. Nobody can know whether a damaged block held a warm reading, so only `--max-gap` limits what one may hide.
 - They take the logger's numbering on trust. If it gives two neighboring trips one number, or a probe one calibration number twice, a damaged page can hide the change. See NOTES.md.
 

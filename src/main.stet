@@ -140,10 +140,10 @@ fn check(file: LoggerFile, options: CheckOptions) -> Bool {
 
   spec expected = options.verdict_on(file.bytes)
   claim if succeeds { expected == result }
-  claim if fails { expected is none or io.save_new failed _ }
+  claim if fails { expected is none or could_not_write() }
 
-  // It prints that same trip's whole report, or else nothing.
-  claim if fails { Console.print never called }
+  // A verdict comes with that same trip's whole report. A refusal prints nothing.
+  claim if fails { io.printed() == [] or io.write_stdout failed _ }
   claim if succeeds {
     any report.lines(_, _, _) returned lines { was_delivered(lines) }
   }
@@ -175,14 +175,19 @@ fn check(file: LoggerFile, options: CheckOptions) -> Bool {
   if options.out is some(out) { io.save_new(out.path(), trip.bytes_in(file.bytes)) }
 
   evidence = Evidence { pages: trip_pages, rows: trip_rows, limits }
-  print_lines(report.lines(trip, evidence, assessment))
+  deliver(report.lines(trip, evidence, assessment))
   assessment.qualifying is not none
 }
 
-fn print_lines(lines: [Text]) {
-  claim io.printed() == text_of(lines)
+spec fn could_not_write() -> Bool { io.save_new failed _ or io.write_stdout failed _ }
 
-  for line in lines { Console.print(line) }
+// Unlike Console.print, this fails if the output is lost.
+fn deliver(lines: [Text]) {
+  claim if succeeds { was_delivered(lines) }
+
+  var text = ""
+  for line in lines { text.add("{line}\n") }
+  io.write_stdout(text)
 }
 
 // Whether just these lines reached standard output. What's only been buffered may yet be lost.
@@ -243,10 +248,10 @@ fn main() -> u8 {
     }
   }
 
-  // A verdict is never withheld, unless the trip couldn't be saved.
+  // A verdict is never withheld, unless something couldn't be read or written.
   claim cli.read<Command> failed _ or any cli.read<Command>(_, _, _, _, _) returned asked {
     if asked is :check(file, options) and result == 2 {
-      io.read failed _ or io.save_new failed _ or any io.read(path, _) returned bytes {
+      io.read failed _ or could_not_write() or any io.read(path, _) returned bytes {
         path == file.path() and options.verdict_on(bytes) is none
       }
     }
