@@ -207,6 +207,32 @@ test "a trip with a repeated block gets no verdict" with scenarios {
   })
 }
 
+// The cold sample, as if it had the warm one's number and came after it.
+fn cold_trip_as_second() -> List<u8> {
+  pages.decode_file(samples.file_of([:cold])).flat_map(page => {
+    :intact(record) = page else panic("the cold sample has no damage")
+    unix_seconds = record.unix_seconds + 40 * 24 * 3600
+    pages.encode(pages.Record { ..record, trip: 2, unix_seconds })
+  })
+}
+
+test "a warm container doesn't pass on the next trip's readings if its header is lost"
+    with scenarios {
+  with_tool(() => {
+    second = cold_trip_as_second()
+    for header in [List.filled(128, u8(0)), List<u8>()] {
+      write_file("joined.fcl", samples.file_of([:warm]) + header + second[128..])
+      expect run_command("check joined.fcl {citrus}") == refusal(
+        "the trip can't be trusted, and may be two trips joined:"
+          + " page {30 + header.size / 128} repeats probe 1's calibration number"
+      )
+    }
+
+    expect run_command("decode joined.fcl").exit_code == 0
+    expect run_command("extract joined.fcl --out one.fcl") == CommandResult {}
+  })
+}
+
 test "the extracted trips add up to the file, even if it's cut short" with scenarios {
   with_tool(() => {
     whole = bytes_of("all.fcl")
