@@ -157,3 +157,19 @@ pub proof fn calibration_lasts(earlier: [Page], from: Int, probe: Int) {
     latest_calibration(earlier, probe) == correction
   }
 }
+
+// FORMAT.md forbids this, since a block's numbers then don't show which calibrations it means.
+pub spec fn reuses_a_calibration_number(trip: [Page]) -> Bool {
+  any later in 0..trip.size {
+    any earlier in 0..later { share_a_calibration_number(trip[earlier], trip[later]) }
+  }
+}
+
+spec fn share_a_calibration_number(one: Page, other: Page) -> Bool {
+  one is :intact(record)
+    and record.body is :calibration(probe, correction)
+    and other is :intact(other_record)
+    and other_record.body is :calibration(other_probe, other_correction)
+    and probe == other_probe
+    and correction.number == other_correction.number
+}

@@ -1,14 +1,15 @@
 // What a file's bytes say of a shipment. This joins the steps for main's claims, and is never run.
 import ./layout { is_intact, page_at, reading_at, u16_at }
-import ./pages { Probe }
+import ./pages { Page, Probe }
 import ./periods { Limits, Period, is_in_order, qualifies }
-import ./rows { Row }
+import ./rows { Row, reuses_a_calibration_number }
 import ./trips { Trip, is_asked_for }
 
-// Whether the trip qualifies. It's none if the trip is missing, in doubt or out of order.
+// Whether the trip qualifies. It's none if the trip is missing, in doubt or can't be trusted.
 pub spec fn verdict_for(file: [u8], number: u16?, limits: Limits) -> Bool? {
-  recorded = rows_of(file, try trip_for(file, number))
-  if not is_in_order(recorded) { return none }
+  trip = try trip_for(file, number)
+  recorded = rows_of(file, trip)
+  if not is_in_order(recorded) or reuses_a_calibration_number(pages_of(file, trip)) { return none }
   any first: Int, last: Int { qualifies(recorded, first, last, limits) }
 }
 
@@ -18,11 +19,12 @@ pub spec fn trip_for(file: [u8], number: u16?) -> Trip? {
   only
 }
 
-pub spec fn rows_of(file: [u8], trip: Trip) -> [Row] {
+spec fn pages_of(file: [u8], trip: Trip) -> [Page] {
   decoded = pages.decode_file(file)
-  if trip.end_page > decoded.size { return [] }
-  rows.calibrate(decoded[trip.first_page..trip.end_page])
+  if trip.end_page > decoded.size { [] } else { decoded[trip.first_page..trip.end_page] }
 }
+
+pub spec fn rows_of(file: [u8], trip: Trip) -> [Row] { rows.calibrate(pages_of(file, trip)) }
 
 pub spec fn is_extract_of(saved: [u8], file: [u8], number: u16?) -> Bool {
   trip_for(file, number) is some(trip)
