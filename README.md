@@ -38,7 +38,7 @@ FORMAT.md describes the logger's file. NOTES.md has the finer rules, and the ope
 ## What's proved
 **From the file to the verdict** (src/main.stet, src/verdicts.stet)
 - Once its command line is accepted, `check` exits with 0 only if the trip that you chose, in the bytes read from the file that you named, has a qualifying period under your limits. It exits with 1 only if that trip has none.
-- It then withholds a verdict only if the file can't be read, `--out` or the report can't be written, or the trip is missing, in doubt or out of time order.
+- It then withholds a verdict only if the file can't be read, `--out` or the report can't be written, or the trip is missing, in doubt or can't be trusted. A trip can't be trusted, and never gets a verdict, if its rows are out of time order or its intact pages give a probe one calibration number twice.
 - A qualifying period has no warm reading of a required probe, begins and ends with cold rows, has no gap over the limit, and lasts the required time.
 - Take any intact block of the trip, and read from its bytes a required probe's reading that's dated within that period. It isn't 4095, and if it has a signal and a calibration, it's within the limit before any rounding.
 - The period that's chosen is the first that qualifies, at its full length.
@@ -67,7 +67,7 @@ No file can crash the code that decodes, lists, checks, reports or extracts it, 
 ## Where the proofs stop
 - They begin with the options as parsed and the bytes as read. They end where the system says that it has saved a file or taken the report.
 - They're about what the intact pages say. Nobody can know whether a damaged block held a warm reading, so only `--max-gap` limits what one may hide.
-- They take the logger's numbering on trust. If it gives two neighboring trips one number, or a probe one calibration number twice, a damaged page can hide the change. See NOTES.md.
+- They take the logger's numbering on trust, unless intact pages repeat a probe's calibration number. If it gives two neighboring trips one number, or a probe one calibration number twice, damage can still hide the change. See NOTES.md.
 
 ## What's only tested
 - That the command line is parsed into the right trip and limits, and that doubtful ones are refused.

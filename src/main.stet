@@ -165,8 +165,9 @@ fn check(file: LoggerFile, options: CheckOptions) -> Bool {
 
   trip = trips.choose(file.trips, options.trip)
   trip_pages = trip.pages_in(file.pages)
-  trip_rows = rows.calibrate(trip_pages)
   prove trip_for(file.bytes, options.trip) == trip
+  rows.check_calibration_numbers(trip_pages)
+  trip_rows = rows.calibrate(trip_pages)
   prove rows_of(file.bytes, trip) == trip_rows
   prove options.as_limits() == limits
   assessment = periods.assess(trip_rows, limits)

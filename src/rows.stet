@@ -158,18 +158,44 @@ pub proof fn calibration_lasts(earlier: [Page], from: Int, probe: Int) {
   }
 }
 
-// FORMAT.md forbids this, since a block's numbers then don't show which calibrations it means.
-pub spec fn reuses_a_calibration_number(trip: [Page]) -> Bool {
-  any later in 0..trip.size {
-    any earlier in 0..later { share_a_calibration_number(trip[earlier], trip[later]) }
+pub data ReusedNumber { page: Size, probe: Probe }
+
+pub ReusedNumber is Shown {
+  fn text(self) -> Text {
+    "the trip can't be trusted, and may be two trips joined:"
+      + " page {@page + 1} repeats probe {@probe}'s calibration number"
   }
 }
 
-spec fn share_a_calibration_number(one: Page, other: Page) -> Bool {
-  one is :intact(record)
-    and record.body is :calibration(probe, correction)
-    and other is :intact(other_record)
-    and other_record.body is :calibration(other_probe, other_correction)
-    and probe == other_probe
-    and correction.number == other_correction.number
+// FORMAT.md never gives a probe one number twice in a trip. So either another trip's header was
+// lost, or this logger's numbers don't show which calibrations its blocks mean.
+pub fn check_calibration_numbers(trip: [Page]) {
+  claim fails == reuses_a_calibration_number(trip)
+
+  var seen = Set<(Probe, u16)>()
+  for position, page in trip {
+    invariant every used: (Probe, u16) { seen.has(used) == is_used_before(used, trip, position) }
+
+    :intact(record) = page else continue
+    :calibration(probe, correction) = record.body else continue
+    if not seen.add((probe, correction.number)) { fail ReusedNumber { page: position, probe } }
+  }
+}
+
+pub spec fn reuses_a_calibration_number(trip: [Page]) -> Bool {
+  any at in 0..trip.size {
+    probe_and_number(trip[at]) is some(used) and is_used_before(used, trip, at)
+  }
+}
+
+spec fn is_used_before(used: (Probe, u16), trip: [Page], position: Int) -> Bool {
+  require position <= trip.size
+
+  any at in 0..position { probe_and_number(trip[at]) == used }
+}
+
+spec fn probe_and_number(page: Page) -> (Probe, u16)? {
+  :intact(record) = page else return none
+  :calibration(probe, correction) = record.body else return none
+  (probe, correction.number)
 }

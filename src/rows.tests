@@ -42,3 +42,12 @@ test "an old calibration isn't used when the new one's page is damaged" {
 test "a calibration outlasts damage that didn't hide a new one" {
   expect first_value([calibrated(1, 1, -50), damaged, block(1)]) == :celsius(-0.50)
 }
+
+test "probes may share a calibration number, but none may have one twice" {
+  trip = [calibrated(1, 2, 0), calibrated(2, 2, 0), page(:probe_replaced(1)), calibrated(1, 1, 0)]
+  check_calibration_numbers(trip)
+  expect check_calibration_numbers(trip + [damaged, calibrated(1, 2, 30)]) fails ReusedNumber {
+    page: 5,
+    probe: 1,
+  }
+}
