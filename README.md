@@ -42,7 +42,7 @@ FORMAT.md describes the logger's file. NOTES.md has the finer rules, and the ope
 - A qualifying period has no warm reading of a required probe, begins and ends with cold rows, has no gap over the limit, and lasts the required time.
 - Take any intact block of the trip, and read from its bytes a required probe's reading that's dated within that period. It isn't 4095, and if it has a signal and a calibration, it's within the limit before any rounding.
 - The period that's chosen is the first that qualifies, at its full length.
-- A verdict is given only once standard output has taken the whole report, which is made from that same trip and those limits. Its last line begins `QUALIFIES` if the trip does, and `DOES NOT QUALIFY` if it doesn't.
+- A verdict is given only once standard output has taken the whole report, which is made from that same trip and those limits. Nothing else is printed. Its last line begins `QUALIFIES` if the trip does, and `DOES NOT QUALIFY` if it doesn't.
 
 **Pages and readings** (src/pages.stet, src/layout.stet, src/calibration.stet, src/rows.stet)
 - Each field and reading is read from the place that FORMAT.md gives it. A page is damaged exactly when FORMAT.md says so, whatever the other pages hold, and changing any one byte of an intact page damages it.
@@ -55,6 +55,7 @@ FORMAT.md describes the logger's file. NOTES.md has the finer rules, and the ope
 - Each page belongs to exactly one trip, unless all are damaged. A new trip begins at each intact header and each change of number, and nowhere else. Its container and cargo are those of the header that opens it, or else unknown.
 - A trip is chosen exactly when it's the only one that matches.
 - Extraction saves just the chosen trip's own bytes, where `--out` says. They read back as the same pages, damage included, and as one trip with the same number, container and cargo.
+- Once a logger's file has been read, extraction fails only if the trip is missing or in doubt, or can't be saved.
 - The program only reads files and creates new ones.
 
 **Restarts** (src/reasons.stet, src/report.stet)

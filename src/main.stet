@@ -98,6 +98,7 @@ type LoggerFile { bytes: List<u8>, pages: List<Page>, trips: List<Trip> }
   claim @pages == pages.decode_file(@bytes) and @trips == trips.split(@pages)
 
 fn load(file: cli.File) -> LoggerFile {
+  claim never panics
   claim if succeeds {
     any io.read(path, _) returned read_bytes { path == file.path() and read_bytes == result.bytes }
   }
@@ -119,10 +120,14 @@ fn write_sample(options: SampleOptions) {
 }
 
 fn list_trips(file: LoggerFile) {
+  claim never panics
+
   for trip in file.trips { Console.print(listing.summary(trip, file.pages)) }
 }
 
 fn decode(file: LoggerFile, options: DecodeOptions) {
+  claim never panics
+
   chosen: List<Trip> = if options.trip is none {
     file.trips
   } else {
@@ -200,6 +205,9 @@ spec fn text_of(lines: [Text]) -> [u8] { lines.flat_map(line => "{line}\n".bytes
 
 fn extract(file: LoggerFile, options: ExtractOptions) {
   claim never panics
+  claim if fails {
+    trip_for(file.bytes, options.trip) is none or io.save_new failed _
+  }
 
   trip = trips.choose(file.trips, options.trip)
   io.save_new(options.out.path(), trip.bytes_in(file.bytes))
@@ -222,6 +230,11 @@ fn run(command: Command) -> u8 {
       and (command is :extract(_, _)
         or (command is :check(_, options) and options.out is not none)) {
     io.save_new returned _
+  }
+
+  // Nothing is printed before or after a verdict's report.
+  claim if succeeds and command is :check(_, _) {
+    any report.lines(_, _, _) returned lines { was_delivered(lines) }
   }
 
   match command {
