@@ -31,7 +31,7 @@ The last of those prints:
 
 A row of readings is *cold* if every required probe has a calibrated temperature at or below `--max-temp`, in degrees Celsius. `--max-gap` is the longest time allowed from one cold row to the next, so it has to be at least the logger's interval. A longer gap restarts the count, and so does one warm reading of a required probe.
 
-`check` exits with 0 if the trip qualifies, and 1 if it doesn't. Every command exits with 2 if it can't use its options or files, and so does `check` if it can't write its report. `trips` and `decode` exit with 101 if their output is lost, or quietly with 141 if its reader stops early.
+`check` exits with 0 if the trip qualifies, and 1 if it doesn't. With `-h` or `--help` it checks nothing, and exits with 0. Every command exits with 2 if it can't use its options or files, and so does `check` if it can't write its report. `trips` and `decode` exit with 101 if their output is lost, or quietly with 141 if its reader stops early.
 
 FORMAT.md describes the logger's file. NOTES.md has the finer rules, and the open questions.
 
@@ -60,20 +60,21 @@ FORMAT.md describes the logger's file. NOTES.md has the finer rules, and the ope
 
 **Restarts** (src/reasons.stet, src/report.stet)
 - Every restart has a section in the report, with a line for each of its reasons. At least one of them is a warm probe or a gap over the limit.
-- The reasons include every fault of a required probe, every long gap, and every power cut, replaced required probe and damaged page between the two periods.
+- The reasons include every fault of a required probe, every gap over the limit from one cold or warm row to the next, and every power cut, replaced required probe and damaged page between the two periods.
 - Every reason is true of the trip, with the right probe, count, times and peak.
 
 No file can crash the code that decodes, lists, checks, reports or extracts it, short of running out of memory.
 
 ## Where the proofs stop
 - They begin with the options as parsed and the bytes as read. They end where the system says that it has saved a file or taken the report.
-- They're about what the intact pages say. Nobody can know whether a damaged block held a warm reading, so only `--max-gap` limits what one may hide.
+- They're about what the intact pages say. Nobody can know whether a damaged block held a warm reading, so only `--max-gap` limits what one may hide. The same goes for a reading with no calibration, however high, unless it's 4095.
 - They take the logger's numbering on trust, unless intact pages repeat a probe's calibration number. If it gives two neighboring trips one number, or a probe one calibration number twice, damage can still hide the change. See NOTES.md.
 
 ## What's only tested
 - That the command line is parsed into the right trip and limits, and that doubtful ones are refused.
 - The report's wording, including how it writes times, temperatures and the container, and the order of its sections.
-- Its lines for each cold period, for what came before the first and after the last, and for how far short a trip fell.
+- That the dates after `QUALIFIES` are those of the chosen period, and that the first two lines name the trip and the limits.
+- The report's lines for each cold period, for what came before the first and after the last, and for how far short a trip fell.
 - That a power cut during a period is given as a reason for its end, unless the power came back first.
 - That an extracted trip gets the same report word for word, and is never left half written, and that an existing file is refused.
 - Writing pages, the samples and the listings.
