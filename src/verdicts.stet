@@ -69,10 +69,6 @@ pub proof fn no_inspector_finds_a_warm_reading(
   prove layout.is_read_from(trip_pages[position], block)
   rows.no_row_is_lost(trip_pages, position, place.row)
   if trip.first_page <= place.calibration and has_calibration(file, place) {
-    prove every at in 0..position {
-      layout.is_read_from(trip_pages[at], page_at(file, trip.first_page + at))
-    }
-
     prove layout.is_read_from(trip_pages[place.calibration - trip.first_page], correction)
     rows.calibration_lasts(trip_pages[..position], place.calibration - trip.first_page, place.probe)
   }
