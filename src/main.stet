@@ -103,6 +103,12 @@ fn load(file: cli.File) -> LoggerFile {
     any io.read(path, _) returned read_bytes { path == file.path() and read_bytes == result.bytes }
   }
 
+  claim if fails {
+    io.read failed _ or any io.read(path, _) returned read_bytes {
+      path == file.path() and trips.split(pages.decode_file(read_bytes)).is_empty()
+    }
+  }
+
   bytes = io.read(file.path())
   decoded = pages.decode_file(bytes)
   found = trips.split(decoded)
@@ -232,11 +238,6 @@ fn run(command: Command) -> u8 {
     io.save_new returned _
   }
 
-  // Nothing is printed before or after a verdict's report.
-  claim if succeeds and command is :check(_, _) {
-    any report.lines(_, _, _) returned lines { was_delivered(lines) }
-  }
-
   match command {
     :sample(options) => write_sample(options)
     :trips(file) => list_trips(load(file))
@@ -259,6 +260,13 @@ fn main() -> u8 {
       result <= 1 and any io.read(path, _) returned bytes {
         path == file.path() and options.verdict_on(bytes) == (result == 0)
       }
+    }
+  }
+
+  // Nothing is printed before or after a verdict's report.
+  claim cli.read<Command> failed _ or any cli.read<Command>(_, _, _, _, _) returned asked {
+    if asked is :check(_, _) and result != 2 {
+      any report.lines(_, _, _) returned lines { was_delivered(lines) }
     }
   }
 
