@@ -3,7 +3,9 @@ import server/scenarios {
   CommandResult, check_all_or_nothing, check_concurrent, read_file, read_file_bytes, run_command,
   write_file,
 }
-import ./pages
+import ./calibration { Calibration, CalibrationNumber }
+import ./packing { Reading }
+import ./pages { Block, Body, Header }
 import ./trips
 
 // The machine starts with notes.txt, and all.fcl, which has the five sample trips.
@@ -157,6 +159,130 @@ test "damage within the gap limit is still disclosed" with scenarios {
   with_tool(() => {
     expect check_with(5, "2h", "13h").stdout
       .contains("  longest gap between cold readings: 13h\n  meanwhile, page 17 is damaged\n")
+  })
+}
+
+// A trip's pages, each at so many hours into 2027-01-02.
+fn trip_bytes(trip: u16, bodies: [(Int, Body)]) -> List<u8> {
+  bodies.flat_map(((hour, body)) => {
+    pages.encode(pages.Record { trip, unix_seconds: u32(1_798_848_000 + hour * 3600), body })
+  })
+}
+
+fn calibrated(probe: Probe, number: CalibrationNumber) -> Body {
+  :calibration(probe, Calibration { number, gain: 10_000, offset_hundredths: 0 })
+}
+
+// A block that has a probe for each calibration number.
+fn hourly(numbers: [u16], readings: List<Reading>) -> Body {
+  var calibration_numbers = [u16(0); 8]
+  for column, number in numbers { calibration_numbers[column] = number }
+  :block(Block { interval_seconds: 3600, probe_count: numbers.size, calibration_numbers, readings })
+}
+
+// Four cold hours. Halfway, probe 2 is replaced, and gives this reading before it's calibrated.
+fn probe_swap(trip: u16, reading: Reading) -> List<u8> {
+  trip_bytes(trip, [
+    (0, :header(Header { container: "TEST000000{trip}", cargo: "lemons" })),
+    (0, calibrated(1, 1)),
+    (0, calibrated(2, 2)),
+    (0, hourly([1, 2], [1040, 1040, 1040, 1040])),
+    (2, :probe_replaced(2)),
+    (2, hourly([1, 0], [1040, reading])),
+    (3, calibrated(2, 3)),
+    (3, hourly([1, 3], [1040, 1040, 1040, 1040])),
+  ])
+}
+
+const four_hours = "--max-temp 1.11 --duration 4h --max-gap 2h"
+
+test "an uncalibrated reading restarts the count, whatever its value" with scenarios {
+  with_tool(() => {
+    for reading in [3950, 1, 1040, 4094] {
+      write_file("swap.fcl", probe_swap(7, reading))
+      expect run_command("check swap.fcl --probes 1,2 {four_hours}") == CommandResult {
+        exit_code: 1,
+        stdout: """
+          trip 7: container TEST0000007, lemons
+          required: probes 1, 2 at or below 1.11 C for 4h, with no gap over 2h
+
+          cold from 2027-01-02T00:00:00Z to 2027-01-02T01:00:00Z (1h)
+            longest gap between cold readings: 1h
+          count restarted:
+            probe 2 had no calibration at 2027-01-02T02:00:00Z
+            probe 2 was replaced at 2027-01-02T02:00:00Z
+          cold from 2027-01-02T03:00:00Z to 2027-01-02T04:00:00Z (1h)
+            longest gap between cold readings: 1h
+
+          DOES NOT QUALIFY: the longest cold period is 1h, which is 3h short
+
+          """,
+      }
+    }
+  })
+}
+
+test "an uncalibrated probe that isn't required changes nothing" with scenarios {
+  with_tool(() => {
+    write_file("swap.fcl", probe_swap(7, 3950))
+    expect run_command("check swap.fcl --probes 1 {four_hours}") == CommandResult {
+      stdout: """
+        trip 7: container TEST0000007, lemons
+        required: probe 1 at or below 1.11 C for 4h, with no gap over 2h
+
+        cold from 2027-01-02T00:00:00Z to 2027-01-02T04:00:00Z (4h)
+          longest gap between cold readings: 1h
+
+        QUALIFIES: cold from 2027-01-02T00:00:00Z to 2027-01-02T04:00:00Z (4h)
+
+        """,
+    }
+  })
+}
+
+test "a new probe that's silent until it's calibrated leaves only a gap" with scenarios {
+  with_tool(() => {
+    write_file("quiet.fcl", probe_swap(9, 0))
+    expect run_command("check quiet.fcl --probes 1,2 {four_hours}") == CommandResult {
+      stdout: """
+        trip 9: container TEST0000009, lemons
+        required: probes 1, 2 at or below 1.11 C for 4h, with no gap over 2h
+
+        cold from 2027-01-02T00:00:00Z to 2027-01-02T04:00:00Z (4h)
+          longest gap between cold readings: 2h
+          meanwhile, probe 2 was replaced at 2027-01-02T02:00:00Z
+
+        QUALIFIES: cold from 2027-01-02T00:00:00Z to 2027-01-02T04:00:00Z (4h)
+
+        """,
+    }
+  })
+}
+
+test "a wide gap limit doesn't forgive the sample's uncalibrated readings" with scenarios {
+  with_tool(() => {
+    expect check_with(4, "2h", "5h") == CommandResult {
+      exit_code: 1,
+      stdout: """
+        trip 4: container DEMU0000004, oranges
+        required: probes 1, 2, 3 at or below 1.11 C for 14d, with no gap over 5h
+
+        before the count began:
+          probe 1 was too warm, up to 3.92 C, in 4 readings from 2027-03-02T00:00:00Z to 2027-03-02T03:00:00Z
+          probe 2 was too warm, up to 4.27 C, in 4 readings from 2027-03-02T00:00:00Z to 2027-03-02T03:00:00Z
+          probe 3 was too warm, up to 4.03 C, in 4 readings from 2027-03-02T00:00:00Z to 2027-03-02T03:00:00Z
+        cold from 2027-03-02T04:00:00Z to 2027-03-08T03:00:00Z (5d 23h)
+          longest gap between cold readings: 1h
+        count restarted:
+          probe 3 had no calibration in 4 readings from 2027-03-08T04:00:00Z to 2027-03-08T07:00:00Z
+          probe 3 was replaced at 2027-03-08T04:00:00Z
+        cold from 2027-03-08T08:00:00Z to 2027-03-18T07:00:00Z (9d 23h)
+          longest gap between cold readings: 1h
+
+        DOES NOT QUALIFY: the longest cold period is 9d 23h, which is 4d 1h short
+
+        """,
+    }
   })
 }
 
