@@ -50,11 +50,19 @@ pub spec fn is_warm(row: Row, limits: Limits) -> Bool {
   }
 }
 
+spec fn is_uncalibrated(row: Row, limits: Limits) -> Bool {
+  any probe in limits.probes { row.values.get(probe - 1) is some(:uncalibrated) }
+}
+
+spec fn ends_a_period(row: Row, limits: Limits) -> Bool {
+  is_warm(row, limits) or is_uncalibrated(row, limits)
+}
+
 spec fn is_unbroken(rows: [Row], first: Int, last: Int, limits: Limits) -> Bool {
   0 <= first <= last < rows.size
     and is_cold(rows[first], limits)
     and is_cold(rows[last], limits)
-    and (every at in first..=last { not is_warm(rows[at], limits) })
+    and (every at in first..=last { not ends_a_period(rows[at], limits) })
     and every at in first..last {
       if is_cold(rows[at], limits) { is_cold_again_in_time(rows, at, last, limits) }
     }
@@ -125,10 +133,12 @@ pub fn assess(rows: [Row], limits: Limits) -> Assessment {
     every first: Int, last: Int { not qualifies(rows, first, last, limits) }
   }
 
-  // No warm row anywhere in the trip has a time within the period that goes on the paperwork.
+  // No warm or uncalibrated row has a time within the period that goes on the paperwork.
   claim if succeeds and result.qualifying is some(period) {
     every row in rows {
-      if rows[period.first].time <= row.time <= rows[period.last].time { not is_warm(row, limits) }
+      if rows[period.first].time <= row.time <= rows[period.last].time {
+        not is_warm(row, limits) and not is_uncalibrated(row, limits)
+      }
     }
   }
 

@@ -5,10 +5,13 @@ table values_for(symbol: u8) -> List<Value> {
   'c'  => [:celsius(1.11), :celsius(-5), :celsius(20)]
   'W'  => [:celsius(0), :celsius(1.12), :celsius(20)]
   'X'  => [:no_signal, :above_scale, :celsius(20)]
-  else => [:celsius(0), :uncalibrated, :celsius(20)]
+  'U'  => [:celsius(0), :uncalibrated, :celsius(20)]
+  'V'  => [:no_signal, :uncalibrated, :celsius(20)]
+  else => [:celsius(0), :no_signal, :celsius(20)]
 }
 
-// A chart has a symbol for each hour: c is cold, W and X warm, ? unknown, and a space has no row.
+// A chart has a symbol for each hour: c is cold, W and X warm, U and V uncalibrated, ? unknown, and
+// a space has no row.
 fn rows_of(chart: Str) -> List<Row> {
   var rows = List<Row>()
   for hour, symbol in chart.bytes {
@@ -42,6 +45,7 @@ test "a warm probe restarts the count even when another has no signal" {
   expect qualifying_hours("cccXcccc") == (4, 7)
 }
 
+test "so does an uncalibrated probe" { expect qualifying_hours("cccVcccc") == (4, 7) }
 test "the first qualifying period is chosen" { expect qualifying_hours("ccccWcccccc") == (0, 3) }
 test "a trip with no rows doesn't qualify" { expect qualifying_hours("") == none }
 
@@ -59,7 +63,7 @@ fn model_hours(chart: Str) -> (Int, Int)? {
   for first in 0..chart.size {
     for last in reverse first + 3..chart.size {
       stretch = chart[first..last + 1].replace("?", " ")
-      is_broken = stretch.contains("W") or stretch.contains("  ")
+      is_broken = stretch.contains("W") or stretch.contains("U") or stretch.contains("  ")
       if stretch.starts_with("c") and stretch.ends_with("c") and not is_broken {
         return (first, last)
       }
@@ -70,9 +74,9 @@ fn model_hours(chart: Str) -> (Int, Int)? {
 }
 
 test "every seven-hour trip matches a plain model" {
-  for code in 0..4.pow(7) {
+  for code in 0..5.pow(7) {
     var chart = ""
-    for hour in 0..7 { chart.add(["c", "W", "?", " "][code / 4.pow(hour) % 4]) }
+    for hour in 0..7 { chart.add(["c", "W", "U", "?", " "][code / 5.pow(hour) % 5]) }
     expect qualifying_hours(chart) == model_hours(chart)
   }
 }

@@ -325,5 +325,5 @@ spec fn is_recorded(event: Body, time: Moment, trip: [Page], from: Int, to: Int)
 
 // Whether this is enough by itself to restart the count.
 spec fn is_cause(reason: Reason) -> Bool {
-  reason is :too_warm(_, _) | :above_scale(_) | :long_gap(_, _)
+  reason is :too_warm(_, _) | :above_scale(_) | :uncalibrated(_) | :long_gap(_, _)
 }

@@ -22,7 +22,7 @@ type Action = cold_hour | hour(Level, Level) | outage | calibrate(Column, Offset
 type Step = intact(Action) | lost(Action) | two_cold_hours
 
 // The model knows what really happened, and needs no calibration numbers. Its chart has a symbol
-// for each hour: c for cold, W for warm, and a space for unknown.
+// for each hour: c for cold, W for warm or uncalibrated, and a space for unknown.
 type Voyage {
   file: List<u8> = [],
   numbers: [u16; 8] = [0; 8],
@@ -71,8 +71,9 @@ fn Voyage.record(edit self, levels: [Level], is_lost: Bool) {
 
 fn symbol(level: Level, known_offset: Int?) -> Str {
   if level == :off_scale { return "W" }
-  offset = known_offset else return " "
-  if level == :silent { " " } else if level.reading + offset > 1100 { "W" } else { "c" }
+  if level == :silent { return " " }
+  offset = known_offset else return "W"
+  if level.reading + offset > 1100 { "W" } else { "c" }
 }
 
 // The hours that each cold period lasts.
@@ -139,7 +140,7 @@ test "a report has the model's periods and verdict, and explains each restart" (
   expect report.count(line => line == "count restarted:") == max(lengths.size - 1, 0)
   for section in report.join("\n").split_text("count restarted:").list()[1..] {
     given = section.cut_text("\ncold from").0
-    expect given.contains("gap of") or given.contains("warm")
+    expect given.contains("gap of") or given.contains("warm") or given.contains("no calibration")
   }
 }
 

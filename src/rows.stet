@@ -144,18 +144,31 @@ pub proof fn no_row_is_lost(trip: [Page], position: Int, index: Int) {
 // A calibration lasts until its probe is calibrated again or replaced.
 pub proof fn calibration_lasts(earlier: [Page], from: Int, probe: Int) {
   require 0 <= from < earlier.size
-  require every at in from + 1..earlier.size {
-    if earlier[at] is :intact(record)
-        and record.body is :calibration(changed, _) | :probe_replaced(changed) {
-      changed != probe
-    }
-  }
-
+  require every at in from + 1..earlier.size { not changes_probe(earlier[at], probe) }
   claim if earlier[from] is :intact(record)
       and record.body is :calibration(calibrated, correction)
       and calibrated == probe {
     latest_calibration(earlier, probe) == correction
   }
+}
+
+// A probe's calibration comes from the last page that calibrated or replaced it.
+pub proof fn calibration_has_its_page(earlier: [Page], probe: Int) {
+  claim if latest_calibration(earlier, probe) is some(latest) {
+    any from in 0..earlier.size {
+      earlier[from] is :intact(record)
+        and record.body is :calibration(calibrated, correction)
+        and calibrated == probe
+        and correction == latest
+        and every at in from + 1..earlier.size { not changes_probe(earlier[at], probe) }
+    }
+  }
+}
+
+spec fn changes_probe(page: Page, probe: Int) -> Bool {
+  page is :intact(record)
+    and record.body is :calibration(changed, _) | :probe_replaced(changed)
+    and changed == probe
 }
 
 pub data ReusedNumber { page: Size, probe: Probe }

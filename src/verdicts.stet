@@ -32,8 +32,8 @@ pub spec fn is_extract_of(saved: [u8], file: [u8], number: u16?) -> Bool {
     and saved.size == min(trip.end_page * 128, file.size) - trip.first_page * 128
 }
 
-// One reading, as the file's pages that hold it and its calibration, its row there and its probe.
-pub data Place { block: Size, calibration: Size, row: Size, probe: Probe }
+// One reading, as the file's page that holds it, its row there and its probe.
+pub data Place { block: Size, row: Size, probe: Probe }
 
 // Warm fruit is never released. This is worded from the file's bytes, as an inspector would read
 // them: pick any reading of a required probe that's dated within the qualifying period.
@@ -43,22 +43,17 @@ pub proof fn no_inspector_finds_a_warm_reading(
   limits: Limits,
   period: Period,
   place: Place,
+  calibration: Size,
 ) {
-  require trip.end_page <= pages.decode_file(file).size
-  require is_in_order(rows_of(file, trip)),
-    qualifies(rows_of(file, trip), period.first, period.last, limits)
-  require trip.first_page <= place.block < trip.end_page,
-    has_reading(file, place),
-    limits.probes.has(place.probe)
-  require rows_of(file, trip)[period.first].time.micros()
-    <= seconds_at(file, place) * 1_000_000
-    <= rows_of(file, trip)[period.last].time.micros()
+  require is_in_qualifying_period(file, trip, limits, period, place)
 
   spec block = page_at(file, place.block)
-  spec correction = page_at(file, place.calibration)
+  spec correction = page_at(file, calibration)
   spec reading = reading_at(block, place.row * block[12] + place.probe - 1)
   claim reading != 4095
-  claim if reading != 0 and trip.first_page <= place.calibration and has_calibration(file, place) {
+  claim if reading != 0
+      and trip.first_page <= calibration
+      and has_calibration(file, place, calibration) {
     (reading - 1000) * u16_at(correction, 13) + layout.i16_at(correction, 15) * 10_000
       <= limits.max_temperature.units * 10_000
   }
@@ -68,10 +63,58 @@ pub proof fn no_inspector_finds_a_warm_reading(
   position = place.block - trip.first_page
   prove layout.is_read_from(trip_pages[position], block)
   rows.no_row_is_lost(trip_pages, position, place.row)
-  if trip.first_page <= place.calibration and has_calibration(file, place) {
-    prove layout.is_read_from(trip_pages[place.calibration - trip.first_page], correction)
-    rows.calibration_lasts(trip_pages[..position], place.calibration - trip.first_page, place.probe)
+  if trip.first_page <= calibration and has_calibration(file, place, calibration) {
+    prove layout.is_read_from(trip_pages[calibration - trip.first_page], correction)
+    rows.calibration_lasts(trip_pages[..position], calibration - trip.first_page, place.probe)
   }
+}
+
+// Nor is fruit released on a reading that nobody can correct. If it has a signal, the inspector
+// can find its calibration in the same trip.
+pub proof fn no_inspector_finds_an_uncalibrated_reading(
+  file: [u8],
+  trip: Trip,
+  limits: Limits,
+  period: Period,
+  place: Place,
+) {
+  require is_in_qualifying_period(file, trip, limits, period, place)
+
+  spec block = page_at(file, place.block)
+  claim if reading_at(block, place.row * block[12] + place.probe - 1) != 0 {
+    any calibration in trip.first_page..place.block { has_calibration(file, place, calibration) }
+  }
+
+  decoded = pages.decode_file(file)
+  trip_pages = decoded[trip.first_page..trip.end_page]
+  position = place.block - trip.first_page
+  prove every at in 0..trip_pages.size {
+    layout.is_read_from(trip_pages[at], page_at(file, trip.first_page + at))
+  }
+
+  prove layout.is_read_from(trip_pages[position], block)
+  rows.no_row_is_lost(trip_pages, position, place.row)
+  rows.calibration_has_its_page(trip_pages[..position], place.probe)
+}
+
+// Whether this is a required probe's reading, dated within a period of its trip that qualifies.
+spec fn is_in_qualifying_period(
+  file: [u8],
+  trip: Trip,
+  limits: Limits,
+  period: Period,
+  place: Place,
+) -> Bool {
+  recorded = rows_of(file, trip)
+  trip.end_page <= pages.decode_file(file).size
+    and is_in_order(recorded)
+    and qualifies(recorded, period.first, period.last, limits)
+    and trip.first_page <= place.block < trip.end_page
+    and has_reading(file, place)
+    and limits.probes.has(place.probe)
+    and recorded[period.first].time.micros()
+      <= seconds_at(file, place) * 1_000_000
+      <= recorded[period.last].time.micros()
 }
 
 spec fn has_reading(file: [u8], place: Place) -> Bool {
@@ -89,18 +132,16 @@ spec fn seconds_at(file: [u8], place: Place) -> Int {
   u16_at(block, 6) * 65_536 + u16_at(block, 8) + place.row * u16_at(block, 10)
 }
 
-// Whether the calibration is the one that the block names, and the last record of that probe.
-spec fn has_calibration(file: [u8], place: Place) -> Bool {
+// Whether this page has the calibration that the block names, and is the last record of that probe.
+spec fn has_calibration(file: [u8], place: Place, calibration: Int) -> Bool {
   require has_reading(file, place)
 
-  correction = page_at(file, place.calibration)
-  place.calibration < place.block
+  correction = page_at(file, calibration)
+  calibration < place.block
     and is_about(correction, place.probe)
     and correction[3] == 'C'
     and u16_at(correction, 11) == u16_at(page_at(file, place.block), 12 + 2 * place.probe)
-    and every at in place.calibration + 1..place.block {
-      not is_about(page_at(file, at), place.probe)
-    }
+    and every at in calibration + 1..place.block { not is_about(page_at(file, at), place.probe) }
 }
 
 spec fn is_about(page: [u8], probe: Probe) -> Bool {
