@@ -29,7 +29,7 @@ The last of those prints:
 
     DOES NOT QUALIFY: the longest cold period is 9d 23h, which is 4d 1h short
 
-A row of readings is *cold* if every required probe has a calibrated temperature at or below `--max-temp`, in degrees Celsius. `--max-gap` is the longest time allowed from one cold row to the next, so it has to be at least the logger's interval. A longer gap restarts the count, and so does one warm reading of a required probe.
+A row of readings is *cold* if every required probe has a calibrated temperature at or below `--max-temp`, in degrees Celsius. `--max-gap` is the longest time allowed from one cold row to the next, so it has to be at least the logger's interval. A longer gap restarts the count, and so does one warm reading of a required probe, or one that `decode` shows as `uncalibrated`, whatever its value.
 
 `check` exits with 0 if the trip qualifies, and 1 if it doesn't. With `-h` or `--help` it checks nothing, and exits with 0. Every command exits with 2 if it can't use its options or files, and so does `check` if it can't write its report. `trips` and `decode` exit with 101 if their output is lost, or quietly with 141 if its reader stops early.
 
@@ -39,8 +39,8 @@ FORMAT.md describes the logger's file. NOTES.md has the finer rules, and the ope
 **From the file to the verdict** (src/main.stet, src/verdicts.stet)
 - Once its command line is accepted, `check` exits with 0 only if the trip that you chose, in the bytes read from the file that you named, has a qualifying period under your limits. It exits with 1 only if that trip has none.
 - It then withholds a verdict only if the file can't be read, `--out` or the report can't be written, or the trip is missing, in doubt or can't be trusted. A trip can't be trusted, and never gets a verdict, if its rows are out of time order or its intact pages give a probe one calibration number twice.
-- A qualifying period has no warm reading of a required probe, begins and ends with cold rows, has no gap over the limit, and lasts the required time.
-- Take any intact block of the trip, and read from its bytes a required probe's reading that's dated within that period. It isn't 4095, and if it has a signal and a calibration, it's within the limit before any rounding.
+- A qualifying period has no warm or uncalibrated reading of a required probe, begins and ends with cold rows, has no gap over the limit, and lasts the required time.
+- Take any intact block of the trip, and read from its bytes a required probe's reading that's dated within that period. It isn't 4095. If it has a signal, the calibration that its block names is the probe's current one, on an intact page of the same trip, and puts it within the limit before any rounding.
 - The period that's chosen is the first that qualifies, at its full length.
 - A verdict is given only once standard output has taken the whole report, which is made from that same trip and those limits. Nothing else is printed. Its last line begins `QUALIFIES` if the trip does, and `DOES NOT QUALIFY` if it doesn't.
 
@@ -59,7 +59,7 @@ FORMAT.md describes the logger's file. NOTES.md has the finer rules, and the ope
 - The program only reads files and creates new ones.
 
 **Restarts** (src/reasons.stet, src/report.stet)
-- Every restart has a section in the report, with a line for each of its reasons. At least one of them is a warm probe or a gap over the limit.
+- Every restart has a section in the report, with a line for each of its reasons. At least one of them is a warm probe, an uncalibrated one or a gap over the limit.
 - The reasons include every fault of a required probe, every gap over the limit from one cold or warm row to the next, and every power cut, replaced required probe and damaged page between the two periods.
 - Every reason is true of the trip, with the right probe, count, times and peak.
 
@@ -67,7 +67,7 @@ No file can crash the code that decodes, lists, checks, reports or extracts it, 
 
 ## Where the proofs stop
 - They begin with the options as parsed and the bytes as read. They end where the system says that it has saved a file or taken the report.
-- They're about what the intact pages say. Nobody can know whether a damaged block held a warm reading, so only `--max-gap` limits what one may hide. The same goes for a reading with no calibration, however high, unless it's 4095.
+- They're about what the intact pages say. Nobody can know whether a damaged block held a warm reading, so only `--max-gap` limits what one may hide.
 - They take the logger's numbering on trust, unless intact pages repeat a probe's calibration number. If it gives two neighboring trips one number, or a probe one calibration number twice, damage can still hide the change. See NOTES.md.
 
 ## What's only tested

@@ -36,7 +36,7 @@ fn Calibration.apply(self, reading: Reading) -> Celsius {
 }
 
 pub fn value_of(reading: Reading, calibration: Calibration?) -> Value {
-  // Only a silent or uncalibrated probe leaves a gap. One that's above its scale never does.
+  // A probe that's silent or above its scale never counts as uncalibrated.
   claim (result is :above_scale) == (reading == 4095)
   claim (result is :no_signal) == (reading == 0)
   claim (result is :uncalibrated) == (calibration is none and 0 < reading < 4095)

@@ -170,13 +170,14 @@ fn check_order(rows: [Row]) {
   }
 }
 
-pub type Condition = cold | warm | unknown
+pub type Condition = cold | warm | uncalibrated | unknown
 
 pub fn Limits.judge_value(self, value: Value) -> Condition {
   match value {
     :celsius(temperature) => if temperature <= @max_temperature { :cold } else { :warm }
     :above_scale => :warm
-    :no_signal | :uncalibrated | :not_fitted => :unknown
+    :uncalibrated => :uncalibrated
+    :no_signal | :not_fitted => :unknown
   }
 }
 
@@ -192,16 +193,19 @@ pub proof fn readings_are_judged_exactly(reading: Reading, known: Calibration?, 
 pub fn Limits.judge_row(self, row: Row) -> Condition {
   claim (result == :cold) == is_cold(row, self)
   claim (result == :warm) == is_warm(row, self)
+  claim (result is :warm | :uncalibrated) == ends_a_period(row, self)
 
   if @probes.any(probe => @judge_value(row.value(probe)) == :warm) { return :warm }
-  if @probes.all(probe => @judge_value(row.value(probe)) == :cold) { :cold } else { :unknown }
+  if @probes.all(probe => @judge_value(row.value(probe)) == :cold) { return :cold }
+  if @probes.any(probe => @judge_value(row.value(probe)) == :uncalibrated) { return :uncalibrated }
+  :unknown
 }
 
 fn cold_periods(rows: [Row], limits: Limits) -> List<Period> {
   proved require is_in_order(rows)
   claim are_periods_of(result, rows, limits)
 
-  var periods = List<Period>(), has_warmed = false
+  var periods = List<Period>(), has_ended = false
   for at, row in rows {
     // No period is too long.
     invariant every period in periods { is_unbroken(rows, period.first, period.last, limits) }
@@ -215,22 +219,22 @@ fn cold_periods(rows: [Row], limits: Limits) -> List<Period> {
     invariant if periods.last() is some(latest) {
       latest.last < at
         and (every since in latest.last + 1..at { not is_cold(rows[since], limits) })
-        and has_warmed == any since in latest.last + 1..at { is_warm(rows[since], limits) }
+        and has_ended == any since in latest.last + 1..at { ends_a_period(rows[since], limits) }
     }
 
     match limits.judge_row(row) {
       :unknown => {}
-      :warm => has_warmed = true
+      :warm | :uncalibrated => has_ended = true
       :cold => {
         if edit periods.last() is some(latest)
-            and not has_warmed
+            and not has_ended
             and row.time - rows[latest.last].time <= limits.max_gap {
           latest.last = at
         } else {
           periods.push(Period { first: at, last: at })
         }
 
-        has_warmed = false
+        has_ended = false
       }
     }
   }

@@ -93,7 +93,7 @@ fn long_gaps(stretch: [Row], limits: Limits) -> List<Reason> {
       every done in 0..at { not is_known(stretch[done], limits) }
     }
 
-    if limits.judge_row(row) == :unknown { continue }
+    if limits.judge_row(row) is :uncalibrated | :unknown { continue }
     if last_known is some(time) and row.time - time > limits.max_gap {
       gaps.push(:long_gap(time, row.time))
     }

@@ -9,8 +9,9 @@ fn page(hour: Int, body: pages.Body) -> Page {
   :intact(pages.Record { trip: 1, unix_seconds: u32(hour * 3600), body })
 }
 
-fn block(hour: Int, readings: List<Reading> = [1000, 1000]) -> Page {
-  calibration_numbers = [u16(1); 8]
+fn block(hour: Int, readings: List<Reading> = [1000, 1000], second_number: u16 = 1) -> Page {
+  var calibration_numbers = [u16(1); 8]
+  calibration_numbers[1] = second_number
   probe_count = readings.size
   page(hour, :block(pages.Block {
     interval_seconds: 1,
@@ -58,6 +59,15 @@ test "each way of having no temperature is named" {
     :not_fitted(once(2, 1)),
     :probe_replaced(2, at(2)),
   ]
+}
+
+test "a gap spans uncalibrated rows, and is given only if it's over the limit" {
+  renewed = calibration.Calibration { number: 2, gain: 10_000, offset_hundredths: 0 }
+  start: List<Page> = [block(0), page(1, :calibration(2, renewed)), block(1)]
+  outdated = Reason.uncalibrated(once(2, 1))
+  expect explain(start + [block(2, second_number: 2)]) == [[], [outdated], []]
+  expect explain(start + [block(3, second_number: 2)])
+    == [[], [:long_gap(at(0), at(3)), outdated], []]
 }
 
 test "a power cut is blamed for later warming, unless the power came back first" {

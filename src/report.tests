@@ -212,3 +212,18 @@ test "a short gap forgives a silent probe, but not one that's above its scale" {
 
   expect story_of(voyage).contains("QUALIFIES") == (level == :silent)
 }
+
+test "an uncalibrated reading after a completed period is told, and doesn't undo it" {
+  var voyage = Voyage {}
+  for column in 0..2 { voyage.act(:calibrate(column, 0)) }
+  for _ in 0..4 { voyage.act(:cold_hour) }
+  voyage.act(:calibrate(1, 0), is_lost: true)
+  voyage.act(:cold_hour)
+  expect story_of(voyage).lines()[5..] == [
+    "count stopped:",
+    "  probe 2 had no calibration at 04:00:00Z",
+    "  page 7 is damaged",
+    "",
+    "QUALIFIES: cold from 00:00:00Z to 03:00:00Z (3h)",
+  ]
+}
