@@ -333,6 +333,24 @@ test "a trip with a repeated block gets no verdict" with scenarios {
   })
 }
 
+test "a trip whose header is damaged gets no verdict, but can be extracted" with scenarios {
+  with_tool(() => {
+    rest = trip_bytes(8, [(0, calibrated(1, 1)), (0, hourly([1], List.filled(6, 1040)))])
+    write_file("nameless.fcl", List.filled(128, u8('x')) + rest)
+    expect run_command("check nameless.fcl --probes 1 {four_hours} --out trip8.fcl")
+      == refusal("trip 8 has no intact header, so its container is unknown")
+    expect read_file_bytes("trip8.fcl") is none
+
+    expect run_command("extract nameless.fcl --out trip8.fcl") == CommandResult {}
+    expect run_command("trips trip8.fcl") == CommandResult {
+      stdout: "trip 8: container unknown (no intact header), 6 rows"
+        + " from 2027-01-02T00:00:00Z to 2027-01-02T05:00:00Z, 1 damaged page\n",
+    }
+
+    expect run_command("decode trip8.fcl").exit_code == 0
+  })
+}
+
 // The cold sample, as if it had the warm one's number and came after it.
 fn cold_trip_as_second() -> List<u8> {
   pages.decode_file(samples.file_of([:cold])).flat_map(page => {
