@@ -95,7 +95,7 @@ pub spec fn i16_at(page: [u8], at: Int) -> Int {
   u16_at(page, at) - if page[at] < 128 { 0 } else { 65_536 }
 }
 
-spec fn label_at(page: [u8], at: Int) -> [u8] {
+pub spec fn label_at(page: [u8], at: Int) -> [u8] {
   require 0 <= at, at + 32 <= page.size
 
   field = page[at..at + 32]

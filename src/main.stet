@@ -12,7 +12,7 @@ import ./report
 import ./rows
 import ./samples { Scenario }
 import ./trips { Trip }
-import ./verdicts { is_extract_of, rows_of, trip_for, verdict_for }
+import ./verdicts { is_extract_of, names_its_container, rows_of, trip_for, verdict_for }
 
 // No file is ever replaced or removed.
 claim never uses files except [io.read, io.save_new]
@@ -153,10 +153,16 @@ fn check(file: LoggerFile, options: CheckOptions) -> Bool {
   claim if succeeds { expected == result }
   claim if fails { expected is none or could_not_write() }
 
-  // A verdict comes with that same trip's whole report. A refusal prints nothing.
+  // A refusal prints nothing, and a trip that gets no verdict isn't saved.
   claim if fails { io.printed() == [] or io.write_stdout failed _ }
+  claim if expected is none { io.save_new never called }
+
+  // A verdict comes with that same trip's whole report, which names its container.
   claim if succeeds {
-    any report.lines(_, _, _) returned lines { was_delivered(lines) }
+    trip_for(file.bytes, options.trip) is some(chosen)
+      and any report.lines(_, _, _) returned lines {
+        was_delivered(lines) and names_its_container(lines, file.bytes, chosen)
+      }
   }
 
   claim before report.lines(shown, evidence, assessment) {

@@ -351,6 +351,25 @@ test "a trip whose header is damaged gets no verdict, but can be extracted" with
   })
 }
 
+test "a lost header costs just its own trip's verdict, cold or warm" with scenarios {
+  with_tool(() => {
+    whole = bytes_of("all.fcl")
+    lost = trips.split(pages.decode_file(whole))[each(0..5)]
+    header = each(List.filled(128, u8(0)), List<u8>())
+    at = lost.first_page * 128
+    write_file("lost.fcl", whole[..at] + header + whole[at + 128..])
+    for trip in 1..=5 {
+      outcome = run_command("check lost.fcl --trip {trip} {citrus}")
+      if trip == lost.number {
+        expect outcome == refusal("trip {trip} has no intact header, so its container is unknown")
+      } else {
+        expect outcome.exit_code == if trip == 1 { 0 } else { 1 }
+        expect outcome.stdout.starts_with("trip {trip}: container DEMU000000{trip}, oranges\n")
+      }
+    }
+  })
+}
+
 // The cold sample, as if it had the warm one's number and came after it.
 fn cold_trip_as_second() -> List<u8> {
   pages.decode_file(samples.file_of([:cold])).flat_map(page => {

@@ -1,5 +1,5 @@
 // What a file's bytes say of a shipment. This joins the steps for main's claims, and is never run.
-import ./layout { is_intact, page_at, reading_at, u16_at }
+import ./layout { is_intact, label_at, page_at, reading_at, u16_at }
 import ./pages { Page, Probe }
 import ./periods { Limits, Period, is_in_order, qualifies }
 import ./rows { Row, reuses_a_calibration_number }
@@ -8,6 +8,7 @@ import ./trips { Trip, is_asked_for }
 // Whether the trip qualifies. It's none if the trip is missing, in doubt or can't be trusted.
 pub spec fn verdict_for(file: [u8], number: u16?, limits: Limits) -> Bool? {
   trip = try trip_for(file, number)
+  if trip.header is none { return none }
   recorded = rows_of(file, trip)
   if not is_in_order(recorded) or reuses_a_calibration_number(pages_of(file, trip)) { return none }
   any first: Int, last: Int { qualifies(recorded, first, last, limits) }
@@ -30,6 +31,22 @@ pub spec fn is_extract_of(saved: [u8], file: [u8], number: u16?) -> Bool {
   trip_for(file, number) is some(trip)
     and appears_at(file, saved, trip.first_page * 128)
     and saved.size == min(trip.end_page * 128, file.size) - trip.first_page * 128
+}
+
+// Whether the report opens with the number, container and cargo of an intact header in this trip.
+pub spec fn names_its_container(report: [Text], file: [u8], trip: Trip) -> Bool {
+  report.first() is some(title)
+    and any at in trip.first_page..trip.end_page { is_title_from(title, page_at(file, at)) }
+}
+
+spec fn is_title_from(title: Str, page: [u8]) -> Bool {
+  is_intact(page)
+    and page[3] == 'H'
+    and title.bytes
+      == "trip {u16_at(page, 4)}: container ".bytes
+        + label_at(page, 10)
+        + ", ".bytes
+        + label_at(page, 42)
 }
 
 // One reading, as the file's page that holds it, its row there and its probe.
