@@ -31,18 +31,18 @@ The last of those prints:
 
 A row of readings is *cold* if every required probe has a calibrated temperature at or below `--max-temp`, in degrees Celsius. `--max-gap` is the longest time allowed from one cold row to the next, so it has to be at least the logger's interval. A longer gap restarts the count, and so does one warm reading of a required probe, or one that `decode` shows as `uncalibrated`, whatever its value.
 
-`check` exits with 0 if the trip qualifies, and 1 if it doesn't. With `-h` or `--help` it checks nothing, and exits with 0. Every command exits with 2 if it can't use its options or files, and so does `check` if it can't write its report. `trips` and `decode` exit with 101 if their output is lost, or quietly with 141 if its reader stops early.
+`check` exits with 0 if the trip qualifies, and 1 if it doesn't. A trip with no intact header gets no verdict, and `check` exits with 2. With `-h` or `--help` it checks nothing, and exits with 0. Every command exits with 2 if it can't use its options or files, and so does `check` if it can't write its report. `trips` and `decode` exit with 101 if their output is lost, or quietly with 141 if its reader stops early.
 
 FORMAT.md describes the logger's file. NOTES.md has the finer rules, and the open questions.
 
 ## What's proved
 **From the file to the verdict** (src/main.stet, src/verdicts.stet)
 - Once its command line is accepted, `check` exits with 0 only if the trip that you chose, in the bytes read from the file that you named, has a qualifying period under your limits. It exits with 1 only if that trip has none.
-- It then withholds a verdict only if the file can't be read, `--out` or the report can't be written, or the trip is missing, in doubt or can't be trusted. A trip can't be trusted, and never gets a verdict, if its rows are out of time order or its intact pages give a probe one calibration number twice.
+- It then withholds a verdict only if the file can't be read, `--out` or the report can't be written, or the trip is missing, in doubt or can't be trusted. A trip can't be trusted, and never gets a verdict, if it has no intact header, its rows are out of time order or its intact pages give a probe one calibration number twice. `check` never saves such a trip.
 - A qualifying period has no warm or uncalibrated reading of a required probe, begins and ends with cold rows, has no gap over the limit, and lasts the required time.
 - Take any intact block of the trip, and read from its bytes a required probe's reading that's dated within that period. It isn't 4095. If it has a signal, the calibration that its block names is the probe's current one, on an intact page of the same trip, and puts it within the limit before any rounding.
 - The period that's chosen is the first that qualifies, at its full length.
-- A verdict is given only once standard output has taken the whole report, which is made from that same trip and those limits. Nothing else is printed. Its last line begins `QUALIFIES` if the trip does, and `DOES NOT QUALIFY` if it doesn't.
+- A verdict is given only once standard output has taken the whole report, which is made from that same trip and those limits. Nothing else is printed. Its first line gives the number, container and cargo that are in the bytes of the trip's own intact header. Its last line begins `QUALIFIES` if the trip does, and `DOES NOT QUALIFY` if it doesn't.
 
 **Pages and readings** (src/pages.stet, src/layout.stet, src/calibration.stet, src/rows.stet)
 - Each field and reading is read from the place that FORMAT.md gives it. A page is damaged exactly when FORMAT.md says so, whatever the other pages hold, and changing any one byte of an intact page damages it.
@@ -72,8 +72,9 @@ No file can crash the code that decodes, lists, checks, reports or extracts it, 
 
 ## What's only tested
 - That the command line is parsed into the right trip and limits, and that doubtful ones are refused.
-- The report's wording, including how it writes times, temperatures and the container, and the order of its sections.
-- That the dates after `QUALIFIES` are those of the chosen period, and that the first two lines name the trip and the limits.
+- The report's wording, including how it writes times and temperatures, and the order of its sections.
+- That the dates after `QUALIFIES` are those of the chosen period, and that the second line gives the limits.
+- What a refusal says on standard error.
 - The report's lines for each cold period, for what came before the first and after the last, and for how far short a trip fell.
 - That a power cut during a period is given as a reason for its end, unless the power came back first.
 - That an extracted trip gets the same report word for word, and is never left half written, and that an existing file is refused.

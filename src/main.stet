@@ -181,6 +181,7 @@ fn check(file: LoggerFile, options: CheckOptions) -> Bool {
   }
 
   trip = trips.choose(file.trips, options.trip)
+  if trip.header is none { fail trips.NoHeader { trip: trip.number } }
   trip_pages = trip.pages_in(file.pages)
   prove trip_for(file.bytes, options.trip) == trip
   rows.check_calibration_numbers(trip_pages)
@@ -188,11 +189,13 @@ fn check(file: LoggerFile, options: CheckOptions) -> Bool {
   prove rows_of(file.bytes, trip) == trip_rows
   prove options.as_limits() == limits
   assessment = periods.assess(trip_rows, limits)
+  prove expected == (assessment.qualifying is not none)
 
   // This comes first, so that no verdict is printed if the trip can't be saved.
   if options.out is some(out) { io.save_new(out.path(), trip.bytes_in(file.bytes)) }
 
   evidence = Evidence { pages: trip_pages, rows: trip_rows, limits }
+  proof verdicts.title_is_from_its_header(file.bytes, trip)
   deliver(report.lines(trip, evidence, assessment))
   assessment.qualifying is not none
 }

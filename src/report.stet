@@ -18,11 +18,13 @@ pub fn lines(trip: Trip, evidence: Evidence, assessment: Assessment) -> List<Tex
     has_restart(result, interruption(evidence, found[next - 1], found[next]))
   }
 
+  claim result.first() == trip_title(trip)
   claim result.last() == verdict(evidence, assessment)
 
   var report: List<Text> = [trip_title(trip), requirement(evidence.limits), ""]
   var before: Period? = none
   for index, period in assessment.periods {
+    invariant report.first() == trip_title(trip)
     invariant before == found.get(index - 1)
     invariant every next in 1..index {
       has_restart(report, interruption(evidence, found[next - 1], found[next]))

@@ -1,11 +1,12 @@
 // These tests take generated voyages from bytes to a report, and compare that with a plain model.
 import ./calibration { Calibration }
 import ./packing { Reading }
-import ./pages { Block, Body, Record }
+import ./pages { Block, Body, Header, Record }
 import ./rows
 import ./samples
 
 const limits = Limits { probes: [1, 2], max_temperature: 1, duration: 3h, max_gap: 2h }
+const lemons = Header { container: "A", cargo: "lemons" }
 
 type Column = Int where 0 <= it <= 1
 type Offset = Int where -1 <= it <= 1
@@ -24,7 +25,7 @@ type Step = intact(Action) | lost(Action) | two_cold_hours
 // The model knows what really happened, and needs no calibration numbers. Its chart has a symbol
 // for each hour: c for cold, W for warm or uncalibrated, and a space for unknown.
 type Voyage {
-  file: List<u8> = [],
+  file: List<u8> = pages.encode(Record { trip: 1, unix_seconds: 0, body: :header(lemons) }),
   numbers: [u16; 8] = [0; 8],
   known_offsets: [Int?; 2] = [none; 2],
   chart: Text = "",
@@ -163,7 +164,7 @@ fn story_of(voyage: Voyage, required: Limits = limits) -> Text {
   report_of(trips.split(file)[0], file, required).join("\n").replace("1970-01-01T", "")
 }
 
-test "a trip with no header qualifies, and its events and later warming are still told" {
+test "a trip qualifies, and its events and later warming are still told" {
   var voyage = Voyage {}
   for column in 0..2 { voyage.act(:calibrate(column, 0)) }
   for action in [Action.cold_hour, :outage, :replace(1), :calibrate(1, 0), :cold_hour, :cold_hour] {
@@ -173,7 +174,7 @@ test "a trip with no header qualifies, and its events and later warming are stil
   voyage.act(:hour(:off_scale, :silent))
   for _ in 0..2 { voyage.act(:cold_hour, is_lost: true) }
   expect story_of(voyage) == """
-    trip 1: container unknown (no intact header)
+    trip 1: container A, lemons
     required: probes 1, 2 at or below 1.00 C for 3h, with no gap over 2h
 
     cold from 00:00:00Z to 03:00:00Z (3h)
@@ -184,7 +185,7 @@ test "a trip with no header qualifies, and its events and later warming are stil
       probe 1 was warmer than its scale at 04:00:00Z
       probe 2 gave no signal at 04:00:00Z
       the power was cut at 01:00:00Z
-      pages 10 to 11 are damaged
+      pages 11 to 12 are damaged
 
     QUALIFIES: cold from 00:00:00Z to 03:00:00Z (3h)
     """
@@ -222,7 +223,7 @@ test "an uncalibrated reading after a completed period is told, and doesn't undo
   expect story_of(voyage).lines()[5..] == [
     "count stopped:",
     "  probe 2 had no calibration at 04:00:00Z",
-    "  page 7 is damaged",
+    "  page 8 is damaged",
     "",
     "QUALIFIES: cold from 00:00:00Z to 03:00:00Z (3h)",
   ]

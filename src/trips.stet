@@ -136,6 +136,14 @@ spec fn header_in(page: Page) -> Header? {
   if page is :intact(record) and record.body is :header(header) { header } else { none }
 }
 
+pub data NoHeader { trip: u16 }
+
+pub NoHeader is Shown {
+  fn text(self) -> Text {
+    "trip {@trip} has no intact header, so its container is unknown"
+  }
+}
+
 pub type ChoiceError = not_chosen | not_found(u16) | repeated(u16)
 
 pub ChoiceError is Shown {

@@ -4,6 +4,7 @@ import ./pages { Page, Probe }
 import ./periods { Limits, Period, is_in_order, qualifies }
 import ./rows { Row, reuses_a_calibration_number }
 import ./trips { Trip, is_asked_for }
+import ./wording { trip_title }
 
 // Whether the trip qualifies. It's none if the trip is missing, in doubt or can't be trusted.
 pub spec fn verdict_for(file: [u8], number: u16?, limits: Limits) -> Bool? {
@@ -47,6 +48,13 @@ spec fn is_title_from(title: Str, page: [u8]) -> Bool {
         + label_at(page, 10)
         + ", ".bytes
         + label_at(page, 42)
+}
+
+pub proof fn title_is_from_its_header(file: [u8], trip: Trip) {
+  require trips.split(pages.decode_file(file)).has(trip), trip.header is not none
+  claim any at in trip.first_page..trip.end_page {
+    is_title_from(trip_title(trip), page_at(file, at))
+  }
 }
 
 // One reading, as the file's page that holds it, its row there and its probe.
