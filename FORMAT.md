@@ -58,3 +58,5 @@ The logger ends its current block before it writes an event or a calibration.
 
 ## Trips
 A trip begins at a header, or at an intact page whose trip number differs from the one before, since its header may have been damaged. A damaged page goes with the trip before it, or with the first trip if there's none.
+
+A logger never gives two trips in a row the same number.

@@ -33,7 +33,7 @@ A row of readings is *cold* if every required probe has a calibrated temperature
 
 `check` exits with 0 if the trip qualifies, and 1 if it doesn't. A trip with no intact header gets no verdict, and `check` exits with 2. With `-h` or `--help` it checks nothing, and exits with 0. Every command exits with 2 if it can't use its options or files, and so does `check` if it can't write its report. `trips` and `decode` exit with 101 if their output is lost, or quietly with 141 if its reader stops early.
 
-FORMAT.md describes the logger's file. NOTES.md has the finer rules, and the open questions.
+FORMAT.md describes the logger's file. NOTES.md has the finer rules.
 
 ## What's proved
 **From the file to the verdict** (src/main.stet, src/verdicts.stet)
@@ -68,7 +68,7 @@ No file can crash the code that decodes, lists, checks, reports or extracts it, 
 ## Where the proofs stop
 - They begin with the options as parsed and the bytes as read. They end where the system says that it has saved a file or taken the report.
 - They're about what the intact pages say. Nobody can know whether a damaged block held a warm reading, so only `--max-gap` limits what one may hide.
-- They take the logger's numbering on trust, unless intact pages repeat a probe's calibration number. If it gives two neighboring trips one number, or a probe one calibration number twice, damage can still hide the change. See NOTES.md.
+- They take the logger's numbering on trust, unless intact pages repeat a probe's calibration number. If it gives two neighboring trips one number, or a probe one calibration number twice, damage can still hide the change. If the second trip's header is damaged, and its calibrations have new numbers or are damaged too, the first container can pass on the second's readings.
 
 ## What's only tested
 - That the command line is parsed into the right trip and limits, and that doubtful ones are refused.

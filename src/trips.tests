@@ -41,7 +41,7 @@ test "a header begins a trip, with its own container, even if the number is the 
   ]
 }
 
-// NOTES.md has this as an open question.
+// FORMAT.md rules this numbering out, and README.md warns of what it could hide.
 test "a damaged header that repeats the last trip's number looks like any other damaged page" {
   expect split([header(1), event(1), damaged, event(1)])
     == [Trip { number: 1, header: lemons, first_page: 0, end_page: 4 }]
