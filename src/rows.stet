@@ -26,8 +26,10 @@ pub fn calibrate(trip: [Page]) -> List<Row> {
       current[column] == latest_calibration(trip[..position], column + 1)
     }
 
-    // The rows so far are just those of the earlier blocks, each in its place.
+    // The rows so far are just those of the earlier blocks.
     invariant rows.size == rows_before(trip, position)
+
+    // Each of them is in its place.
     invariant every done in 0..position { has_rows_of_page(rows, trip, done) }
 
     :intact(record) = page else continue
