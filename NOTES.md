@@ -17,7 +17,7 @@
 - Nothing that the probes read after a completed period undoes it. The report still lists it.
 - `--max-temp` is an upper limit only.
 - A row in which a required probe has no signal or isn't fitted is only part of a gap, unless another required probe is warm or uncalibrated in it.
-- A reading is uncalibrated unless its block names the probe's current calibration, or it has no signal or is above the scale. After one, the count begins again at the next cold row.
+- A reading is uncalibrated unless its block names the probe's current calibration, or it has no signal or is above the scale. After a required probe gives one, the count begins again at the next cold row.
 - A `gap of` line runs from one cold or warm row to the next, across uncalibrated rows too, and appears only if it's over the limit.
 - A power cut is given among the reasons for a period's end if it came during that period, and no intact page shows the power back before the period's last cold row.
 - A reading above the probe's scale is warm under any limit, with or without a calibration.
