@@ -181,7 +181,7 @@ fn check(file: LoggerFile, options: CheckOptions) -> Bool {
   }
 
   trip = trips.choose(file.trips, options.trip)
-  if trip.header is none { fail trips.NoHeader { trip: trip.number } }
+  if not trip.is_named() { fail trips.Unnamed { trip } }
   trip_pages = trip.pages_in(file.pages)
   prove trip_for(file.bytes, options.trip) == trip
   rows.check_calibration_numbers(trip_pages)

@@ -351,6 +351,22 @@ test "a trip whose header is damaged gets no verdict, but can be extracted" with
   })
 }
 
+test "a trip whose container is blank gets no verdict, but can be extracted" with scenarios {
+  with_tool(() => {
+    write_file("blank.fcl", trip_bytes(1, [
+      (0, :header(Header { container: " ".repeat(each(0, 2, 32)), cargo: "lemons" })),
+      (0, calibrated(1, 1)),
+      (0, hourly([1], List.filled(4, 1040))),
+    ]))
+
+    limits = "--probes 1 --max-temp 1.11 --duration 3h --max-gap 1h"
+    expect run_command("check blank.fcl {limits} --out one.fcl")
+      == refusal("trip 1 names no container")
+    expect read_file_bytes("one.fcl") is none
+    expect run_command("extract blank.fcl --out one.fcl") == CommandResult {}
+  })
+}
+
 test "a lost header costs just its own trip's verdict, cold or warm" with scenarios {
   with_tool(() => {
     whole = bytes_of("all.fcl")

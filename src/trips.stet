@@ -7,6 +7,10 @@ import ./pages { Header, Page, page_size }
 pub data Trip { number: u16, header: Header?, first_page: Size, end_page: Size }
   where first_page < end_page
 
+pub fn Trip.is_named(self) -> Bool {
+  @header is some(header) and header.container.bytes.any(byte => byte != ' ')
+}
+
 pub fn Trip.pages_in(self, file: [Page]) -> [Page] {
   require @end_page <= file.size
 
@@ -136,11 +140,12 @@ spec fn header_in(page: Page) -> Header? {
   if page is :intact(record) and record.body is :header(header) { header } else { none }
 }
 
-pub data NoHeader { trip: u16 }
+pub data Unnamed { trip: Trip }
 
-pub NoHeader is Shown {
+pub Unnamed is Shown {
   fn text(self) -> Text {
-    "trip {@trip} has no intact header, so its container is unknown"
+    if @trip.header is not none { return "trip {@trip.number} names no container" }
+    "trip {@trip.number} has no intact header, so its container is unknown"
   }
 }
 

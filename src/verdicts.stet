@@ -9,7 +9,8 @@ import ./wording { trip_title }
 // Whether the trip qualifies. It's none if the trip is missing, in doubt or can't be trusted.
 pub spec fn verdict_for(file: [u8], number: u16?, limits: Limits) -> Bool? {
   trip = try trip_for(file, number)
-  if trip.header is none { return none }
+  header = try trip.header
+  if every byte in header.container.bytes { byte == ' ' } { return none }
   recorded = rows_of(file, trip)
   if not is_in_order(recorded) or reuses_a_calibration_number(pages_of(file, trip)) { return none }
   any first: Int, last: Int { qualifies(recorded, first, last, limits) }
