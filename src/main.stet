@@ -5,14 +5,15 @@ import io
 import system
 import ./calibration { Celsius }
 import ./listing
-import ./pages { Page, Probe }
-import ./periods { Limits, RequiredProbes }
+import ./pages { Page }
+import ./periods { Limits }
 import ./reasons { Evidence }
 import ./report
 import ./rows
 import ./samples { Scenario }
 import ./trips { Trip }
 import ./verdicts { is_extract_of, names_its_container, rows_of, trip_for, verdict_for }
+import ./limit_values { ProbeList, Span }
 
 // No file is ever replaced or removed.
 claim never uses files except [io.read, io.save_new]
@@ -46,8 +47,9 @@ data CheckOptions {
   probes: ProbeList,  // the probes that have to stay cold, such as 1,2,3
   max_temp: Celsius,  // the highest temperature allowed, such as 1.11
   duration: Span,     // how long the cold period has to last, such as 14d
-  max_gap: Span,      // the longest time allowed from one cold reading to the next, such as 2h
-  out: cli.File?,     // also extract the trip into this new file, whether or not it qualifies
+  // the longest time allowed from one cold reading to the next, such as 2h
+  max_gap: Span,
+  out: cli.File?,  // also extract the trip into this new file, whether or not it qualifies
 }
 
 CheckOptions is cli.Cli { probes as "--probes LIST", max_temp as "--max-temp CELSIUS" }
@@ -68,30 +70,6 @@ spec fn CheckOptions.as_limits(self) -> Limits {
 data ExtractOptions {
   trip: u16?,     // the trip to copy, if the file has several
   out: cli.File,  // the new file
-}
-
-type Span = Duration
-  where it > 0s and it.micros() % 1_000_000 == 0, "must be whole seconds, and at least 1s"
-
-type ProbeList { probes: RequiredProbes }
-
-ProbeList is Shown, FromText {
-  misfit = "must be different probes from 1 to 8, such as 1,2,3"
-
-  fn text(self) -> Text { @probes.map(probe => "{probe}").join(",") }
-
-  fn read(text: Str) -> ProbeList? {
-    var probes = List<Probe>()
-    for word in text.split(',') {
-      probe = try Probe.of(try word.to_int())
-
-      // It's likely a slip for a probe that would go unchecked.
-      if probes.has(probe) { return none }
-      probes.push(probe)
-    }
-
-    ProbeList { probes: try RequiredProbes.of(probes) }
-  }
 }
 
 type LoggerFile { bytes: List<u8>, pages: List<Page>, trips: List<Trip> }

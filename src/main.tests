@@ -5,7 +5,7 @@ import server/scenarios {
 }
 import ./calibration { Calibration, CalibrationNumber }
 import ./packing { Reading }
-import ./pages { Block, Body, Header }
+import ./pages { Block, Body, Header, Probe }
 import ./trips
 
 // The machine starts with notes.txt, and all.fcl, which has the five sample trips.
