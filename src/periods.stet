@@ -58,7 +58,7 @@ spec fn ends_a_period(row: Row, limits: Limits) -> Bool {
   is_warm(row, limits) or is_uncalibrated(row, limits)
 }
 
-spec fn is_unbroken(rows: [Row], first: Int, last: Int, limits: Limits) -> Bool {
+pub spec fn is_unbroken(rows: [Row], first: Int, last: Int, limits: Limits) -> Bool {
   0 <= first <= last < rows.size
     and is_cold(rows[first], limits)
     and is_cold(rows[last], limits)
