@@ -3,8 +3,9 @@ must not panic
 
 import ./pages { Header, Page, page_size }
 
-// The header is none if it's damaged or missing. `end_page` is one past the trip's last page.
-pub data Trip { number: u16, header: Header?, first_page: Size, end_page: Size }
+// The header is none if it's damaged or missing. `began` is the time of the first intact page,
+// which is the header if there is one. `end_page` is one past the trip's last page.
+pub data Trip { number: u16, header: Header?, began: Moment, first_page: Size, end_page: Size }
   where first_page < end_page
 
 pub fn Trip.is_named(self) -> Bool {
@@ -53,7 +54,7 @@ pub fn split(file: [Page]) -> List<Trip> {
   claim every trip in result { is_whole(trip, file) }
   claim every trip in result { has_nothing_before_its_header(trip, file) }
 
-  // A trip's number, container and cargo come from its own pages.
+  // A trip's number, container, cargo and time come from its own pages.
   claim every trip in result { has_its_own_title(trip, file) }
 
   var trips = List<Trip>()
@@ -74,6 +75,7 @@ pub fn split(file: [Page]) -> List<Trip> {
       trips.push(Trip {
         number: record.trip,
         header: if record.body is :header(header) { header } else { none },
+        began: record.time(),
         first_page: if trips.is_empty() { 0 } else { index },
         end_page: index + 1,
       })
@@ -126,7 +128,10 @@ spec fn has_nothing_before_its_header(trip: Trip, file: [Page]) -> Bool {
 
 spec fn has_its_own_title(trip: Trip, file: [Page]) -> Bool {
   trip.end_page <= file.size and any at in trip.first_page..trip.end_page {
-    opens(trip, file, at) and trip.header == header_in(file[at])
+    opens(trip, file, at)
+      and trip.header == header_in(file[at])
+      and file[at] is :intact(record)
+      and trip.began.micros() == Int(record.unix_seconds) * 1_000_000
   }
 }
 
