@@ -3,9 +3,9 @@ import server/scenarios {
   CommandResult, check_all_or_nothing, check_concurrent, read_file, read_file_bytes, run_command,
   write_file,
 }
-import ./calibration { Calibration, CalibrationNumber }
+import ./fixtures { calibrated, hourly, trip_bytes }
 import ./packing { Reading }
-import ./pages { Block, Body, Header, Probe }
+import ./pages { Header }
 import ./trips
 
 // The machine starts with notes.txt, and all.fcl, which has the five sample trips.
@@ -160,24 +160,6 @@ test "damage within the gap limit is still disclosed" with scenarios {
     expect check_with(5, "2h", "13h").stdout
       .contains("  longest gap between cold readings: 13h\n  meanwhile, page 17 is damaged\n")
   })
-}
-
-// A trip's pages, each at so many hours into 2027-01-02.
-fn trip_bytes(trip: u16, bodies: [(Int, Body)]) -> List<u8> {
-  bodies.flat_map(((hour, body)) => {
-    pages.encode(pages.Record { trip, unix_seconds: u32(1_798_848_000 + hour * 3600), body })
-  })
-}
-
-fn calibrated(probe: Probe, number: CalibrationNumber) -> Body {
-  :calibration(probe, Calibration { number, gain: 10_000, offset_hundredths: 0 })
-}
-
-// A block that has a probe for each calibration number.
-fn hourly(numbers: [u16], readings: List<Reading>) -> Body {
-  var calibration_numbers = [u16(0); 8]
-  for column, number in numbers { calibration_numbers[column] = number }
-  :block(Block { interval_seconds: 3600, probe_count: numbers.size, calibration_numbers, readings })
 }
 
 // Four cold hours. Halfway, probe 2 is replaced, and gives this reading before it's calibrated.

@@ -160,7 +160,7 @@ pub fn Period.length(self, rows: [Row]) -> Duration {
   rows[@last].time - rows[@first].time
 }
 
-fn check_order(rows: [Row]) {
+pub fn check_order(rows: [Row]) {
   claim succeeds == is_in_order(rows)
 
   for at in 1..rows.size {

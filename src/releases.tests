@@ -1,0 +1,62 @@
+import ./fixtures { calibrated, cold, damaged_page, hourly, trip_bytes, voyage, warm }
+import ./periods { Limits }
+
+const quick = Limits { probes: [1], max_temperature: 1.11, duration: 3h, max_gap: 1h }
+
+fn time_at(hour: Int) -> Moment { Moment.from_seconds(1_798_848_000) + 1h * hour }
+fn waiting(from: Int) -> Standing { :waiting(Count { schedule: quick, from: time_at(from) }) }
+
+fn released(from: Int) -> Standing {
+  count = Count { schedule: quick, from: time_at(from) }
+  :released(Completion { count, time: time_at(from + 3) })
+}
+
+fn passing() -> List<u8> { voyage(1, "A", 0, [cold, cold, cold, cold, cold]) }
+
+// Container A's standing, and the file that it's from. The files are named "0", "1" and so on.
+fn outcome(files: [List<u8>], loaded: Moment = time_at(0)) -> (Text, Standing)? {
+  var given = List<Recording>()
+  for index, file in files { given.append(recordings.in_file("{index}", file)) }
+  decision = try decide(Container { name: "A", loaded, schedules: [quick] }, given)
+  (decision.file_name, decision.standing)
+}
+
+test "rows count from the loading time on, with their earlier calibration" {
+  expect outcome([passing()], time_at(1)) == ("0", released(1))
+  expect outcome([passing()], time_at(1) + 1s) == ("0", waiting(2))
+  expect outcome([passing()], time_at(4)) == ("0", waiting(4))
+  expect outcome([passing()], time_at(4) + 1s) == ("0", :held(:no_rows))
+}
+
+test "neither an earlier trip nor another container's is judged" {
+  expect outcome([passing(), voyage(1, "A", 1, [warm])]) == ("1", :held(:not_cold))
+  expect outcome([passing() + voyage(1, "A", 9, [cold])]) == ("0", waiting(9))
+  expect outcome([voyage(1, "B", 0, [cold, cold, cold, cold])]) == none
+}
+
+test "the longest copy is used, and then the first given" {
+  expect outcome([passing()[..each(128, 300)], passing(), passing()]) == ("1", released(0))
+}
+
+test "a copy differs even if it's only by damage" {
+  other = each(voyage(1, "A", 0, [warm]), passing()[..128] + damaged_page)
+  expect outcome([passing(), passing(), other]) == ("0", :held(:copy_differs))
+}
+
+test "an unnamed trip after a shorter copy holds the container too" {
+  unnamed = voyage(2, " ", 9, [warm])
+  expect outcome([passing()[..256] + unnamed, passing()]) == ("1", :held(:followed_by_unnamed))
+  expect outcome([voyage(1, "A", -9, [cold]) + unnamed, passing(), unnamed]) == ("1", released(0))
+}
+
+test "a trip can't be trusted even if its fault came before loading" {
+  fault = each(calibrated(1, 1), hourly([1], [cold]))
+  file = passing() + trip_bytes(1, [(4, fault), (5, hourly([1], [cold, cold, cold, cold]))])
+  expect outcome([file], time_at(each(5, 99))) == ("0", :held(:untrusted))
+}
+
+test "the first reason to hold a container is the one that's given" {
+  file = passing() + trip_bytes(1, [(4, calibrated(1, 1))]) + voyage(2, "", 9, [warm])
+  expect outcome([file]) == ("0", :held(:followed_by_unnamed))
+  expect outcome([file, voyage(1, "A", 0, [warm])]) == ("0", :held(:copy_differs))
+}
