@@ -8,18 +8,23 @@ import ./listing
 import ./pages { Page }
 import ./periods { Limits }
 import ./reasons { Evidence }
+import ./recordings { Recording }
+import ./releases
 import ./report
 import ./rows
 import ./samples { Scenario }
 import ./trips { Trip }
 import ./verdicts { is_extract_of, names_its_container, rows_of, trip_for, verdict_for }
 import ./limit_values { ProbeList, Span }
+import ./shipments
+import ./answer
 
 // No file is ever replaced or removed.
 claim never uses files except [io.read, io.save_new]
 
 const not_qualified_code: u8 = 1
 const error_code: u8 = 2
+const no_intact_page: LogLine = "this isn't a logger file, or all of it is damaged"
 
 // Checks a refrigerated container's logger file for an unbroken cold period.
 type Command =
@@ -27,9 +32,12 @@ type Command =
   | trips(file: cli.File)                    // list a file's trips
   | decode(file: cli.File, DecodeOptions)    // print a file's events and calibrated temperatures
   | check(file: cli.File, CheckOptions)      // look for the cold period that a shipment requires
+  | release(list: cli.File, files: Files)    // say which of a shipment's containers can be released
   | extract(file: cli.File, ExtractOptions)  // copy one trip into its own file
 
 Command is cli.Cli
+
+type Files = List<cli.File> where it.size > 0
 
 data SampleOptions {
   out: cli.File,              // the new file
@@ -90,9 +98,7 @@ fn load(file: cli.File) -> LoggerFile {
   bytes = io.read(file.path())
   decoded = pages.decode_file(bytes)
   found = trips.split(decoded)
-  if found.is_empty() {
-    fail error.other("this isn't a logger file, or all of it is damaged")
-  }
+  if found.is_empty() { fail error.other(no_intact_page) }
 
   LoggerFile { bytes, pages: decoded, trips: found }
 }
@@ -206,6 +212,31 @@ fn extract(file: LoggerFile, options: ExtractOptions) {
   io.save_new(options.out.path(), trip.bytes_in(file.bytes))
 }
 
+// Prints the answer, and returns whether every container is released.
+fn release(list: cli.File, files: [cli.File]) -> Bool {
+  claim never panics
+
+  containers = shipments.parse(io.read(list.path()))
+  given = read_recordings(files)
+  decisions = containers.map(container => releases.decide(container, given))
+  io.write_stdout(as_typed(answer.lines(containers, decisions)))
+  decisions.all(decision => releases.status_of(decision) == :released)
+}
+
+fn read_recordings(files: [cli.File]) -> List<Recording> {
+  var given = List<Recording>()
+  for file in files {
+    found = recordings.in_file(file.text(), io.read(file.path()))
+    if found.is_empty() { fail error.other("{file}: {no_intact_page}") }
+    given.append(found)
+  }
+
+  given
+}
+
+// Joins the lines, and restores any bytes of a file's name that aren't UTF-8.
+fn as_typed(lines: [Text]) -> List<u8> { system.raw_name_bytes(lines.join("\n") + "\n") }
+
 fn run(command: Command) -> u8 {
   // All that's saved is a sample or the chosen trip's own bytes, and only where --out says.
   claim before io.save_new(path, saved, _) {
@@ -215,7 +246,7 @@ fn run(command: Command) -> u8 {
         options.out is some(out) and path == out.path() and was_read_from(file, options.trip, saved)
       :extract(file, options) =>
         path == options.out.path() and was_read_from(file, options.trip, saved)
-      :trips(_) | :decode(_, _) => false
+      :trips(_) | :decode(_, _) | :release(_, _) => false
     }
   }
 
@@ -230,6 +261,7 @@ fn run(command: Command) -> u8 {
     :trips(file) => list_trips(load(file))
     :decode(file, options) => decode(load(file), options)
     :check(file, options) => if not check(load(file), options) { return not_qualified_code }
+    :release(list, files) => if not release(list, files) { return not_qualified_code }
     :extract(file, options) => extract(load(file), options)
   }
 

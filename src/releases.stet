@@ -19,6 +19,16 @@ pub table Hold        | description: Str {
 pub type Standing = released(Completion) | waiting(Count) | held(Hold)
 pub data Decision { file_name: Text, trip: u16, standing: Standing }
 
+pub type Status = released | waiting | held
+
+pub fn status_of(decision: Decision?) -> Status {
+  match decision?.standing {
+    some(:released(_)) => :released
+    some(:waiting(_)) => :waiting
+    some(:held(_)) | none => :held
+  }
+}
+
 // Returns none if no trip names the container.
 pub fn decide(container: Container, given: [Recording]) -> Decision? {
   copies = recordings.latest_copies(given, container.name)

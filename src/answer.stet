@@ -1,0 +1,50 @@
+// Writes the answer for a shipment: a line for each container, and then the totals.
+must not panic
+
+import time
+import ./releases { Decision }
+import ./shipments { Container }
+import ./treatments { Count }
+import ./wording { span, timestamp }
+
+pub fn lines(containers: [Container], decisions: [Decision?]) -> List<Text> {
+  proved require decisions.size == containers.size
+
+  List.filled_by(containers.size, at => line(containers[at].name, decisions[at]))
+    + [totals(decisions)]
+}
+
+fn line(name: Str, decision: Decision?) -> Text {
+  found = decision else return "{name} HOLD: no trip found"
+  source = "{on_one_line(found.file_name)} trip {found.trip}"
+  match found.standing {
+    :released(done) =>
+      "{name} RELEASE: {source}, {describe(done.count)}, completed {timestamp(done.time)}"
+    :waiting(count) => "{name} WAIT: {source}, {describe(count)}, due {due_time(count)}"
+    :held(hold) => "{name} HOLD: {source}, {hold.description}"
+  }
+}
+
+fn on_one_line(file_name: Str) -> Text { file_name.replace("\n", `\n`) }
+
+fn describe(count: Count) -> Text {
+  "{count.schedule.max_temperature} C for {span(count.schedule.duration)},"
+    + " cold from {timestamp(count.from)}"
+}
+
+const seconds_per_400_years = 146_097 * 24 * 3600
+
+// `timestamp` stops at the year 9999, but a duration needn't. The calendar repeats every 400 years.
+fn due_time(count: Count) -> Text {
+  due = count.due_seconds()
+  like = Moment.from_seconds(due % seconds_per_400_years)
+  year = time.date(like).year
+  "{year + due / seconds_per_400_years * 400}{timestamp(like).trim_prefix("{year}")}"
+}
+
+fn totals(decisions: [Decision?]) -> Text {
+  released = decisions.count(decision => releases.status_of(decision) == :released)
+  waiting = decisions.count(decision => releases.status_of(decision) == :waiting)
+  held = decisions.count(decision => releases.status_of(decision) == :held)
+  "{released} released, {waiting} waiting, {held} held"
+}
