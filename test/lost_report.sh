@@ -3,15 +3,25 @@
 "$PROGRAM" sample --out all.fcl || exit 1
 
 expect_no_verdict() {
-  "$PROGRAM" check all.fcl --trip "$1" --probes 1,2,3 --max-temp 1.11 --duration 14d --max-gap 2h 2>error
+  output=$1
+  shift
+  "$PROGRAM" "$@" 2>error
   code=$?
   if [ "$code" != 2 ] || ! grep -q '^coldcheck: .*standard output' error; then
-    echo "trip $1, output $2: exit code $code, $(cat error)" >&2
+    echo "$*, output $output: exit code $code, $(cat error)" >&2
     exit 1
   fi
 }
 
+lose_output() {
+  expect_no_verdict closed "$@" >&-
+  if [ -c /dev/full ]; then expect_no_verdict full "$@" >/dev/full; fi
+}
+
 for trip in 2 1; do
-  expect_no_verdict "$trip" closed >&-
-  if [ -c /dev/full ]; then expect_no_verdict "$trip" full >/dev/full; fi
+  lose_output check all.fcl --trip "$trip" --probes 1,2,3 --max-temp 1.11 --duration 14d --max-gap 2h
+
+  echo "schedule citrus 1,2,3 1.11 14d 2h" >"ship$trip.txt"
+  echo "container DEMU000000$trip citrus 2027-01-01T00:00:00Z" >>"ship$trip.txt"
+  lose_output release "ship$trip.txt" all.fcl
 done

@@ -52,3 +52,17 @@ assert run(f"{check} --duration 265d", exit_code=1)[-1].endswith("which is 2m sh
 
 run("extract year.fcl --out copy.fcl")
 assert Path("copy.fcl").read_bytes() == Path("year.fcl").read_bytes()
+
+# A file's name is printed as it was typed, even if it isn't UTF-8.
+os.rename("copy.fcl", b"caf\xe9.fcl")
+Path("ship.txt").write_text(
+    "schedule apples 1,2,3,4,5,6,7,8 1.12 200d 1m\n"
+    "schedule apples 1,2,3,4,5,6,7,8 1.13 301d 1m\n"
+    "container YEAR0000001 apples 2027-01-01T00:00:00Z\n"
+)
+release = [os.environ["PROGRAM"], "release", "ship.txt", b"./caf\xe9.fcl", "year.fcl"]
+assert subprocess.check_output(release).splitlines() == [
+    b"YEAR0000001 RELEASE: ./caf\xe9.fcl trip 7, 1.12 C for 200d,"
+    b" cold from 2027-04-11T00:01:00Z, completed 2027-10-28T00:01:00Z",
+    b"1 released, 0 waiting, 0 held",
+]
