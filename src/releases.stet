@@ -2,11 +2,11 @@
 must not panic
 
 import ./pages { Page }
-import ./recordings { Recording }
-import ./rows { Row }
+import ./recordings { Recording, is_latest, is_of }
+import ./rows
 import ./shipments { Container }
-import ./treatments { Completion, Count }
-import ./periods
+import ./treatments { Completion, Count, is_shown_by }
+import ./periods { earlier_rows_are_irrelevant, is_in_order, qualifies }
 
 pub table Hold        | description: Str {
   copy_differs        | "another copy differs"
@@ -31,6 +31,20 @@ pub fn status_of(decision: Decision?) -> Status {
 
 // Returns none if no trip names the container.
 pub fn decide(container: Container, given: [Recording]) -> Decision? {
+  claim (result is none) == every recording in given { not is_of(recording, container.name) }
+  claim if result is some(decision) {
+    any used in given {
+      is_longest_copy(used, given, container.name)
+        and decision.file_name == used.file_name
+        and decision.trip == used.trip.number
+        and if is_beyond_doubt(used, given, container.name) {
+          decision.standing == judge(pages.decode_file(used.bytes), container)
+        } else {
+          decision.standing is :held(_)
+        }
+    }
+  }
+
   copies = recordings.latest_copies(given, container.name)
   longest = try copies.max_by(recording => recording.bytes.size)
   standing: Standing = if copies.any(other => not longest.bytes.starts_with(other.bytes)) {
@@ -44,13 +58,82 @@ pub fn decide(container: Container, given: [Recording]) -> Decision? {
   Decision { file_name: longest.file_name, trip: longest.trip.number, standing }
 }
 
+spec fn is_longest_copy(used: Recording, given: [Recording], container: Str) -> Bool {
+  is_latest(used, given, container) and every other in given {
+    if is_latest(other, given, container) { other.bytes.size <= used.bytes.size }
+  }
+}
+
+spec fn is_beyond_doubt(used: Recording, given: [Recording], container: Str) -> Bool {
+  every other in given {
+    if is_latest(other, given, container) {
+      used.bytes.starts_with(other.bytes) and not other.precedes_unnamed
+    }
+  }
+}
+
+// No fruit is released on another container's readings, last voyage's or those of an empty box.
+pub proof fn release_needs_its_own_cold_period(container: Container, given: [Recording]) {
+  claim if decide(container, given) is some(decision) and decision.standing is :released(done) {
+    container.schedules.has(done.count.schedule)
+      and done.count.from >= container.loaded
+      and any used in given {
+        is_latest(used, given, container.name)
+          and is_shown_by(done, rows.calibrate(pages.decode_file(used.bytes)))
+      }
+  }
+}
+
+// It makes no difference in what order the files are given, or how often.
+pub proof fn order_is_irrelevant(container: Container, given: [Recording], reordered: [Recording]) {
+  require every recording in given { reordered.has(recording) }
+  require every recording in reordered { given.has(recording) }
+  claim status_of(decide(container, given)) == status_of(decide(container, reordered))
+}
+
 fn judge(trip: [Page], container: Container) -> Standing {
+  spec all_rows = rows.calibrate(trip)
+  spec is_trusted = is_in_order(all_rows) and not rows.reuses_a_calibration_number(trip)
+  claim (result is :held(:untrusted)) == not is_trusted
+  claim if result is :released(done) {
+    container.schedules.has(done.count.schedule)
+      and done.count.from >= container.loaded
+      and is_shown_by(done, all_rows)
+  }
+
+  // Any period since loading releases the container, and none was completed earlier than it says.
+  claim every schedule in container.schedules {
+    every first: Int, last: Int {
+      if is_trusted
+          and qualifies(all_rows, first, last, schedule)
+          and all_rows[first].time >= container.loaded {
+        result is :released(done) and done.time <= all_rows[last].time
+      }
+    }
+  }
+
   recorded = rows.calibrate(trip)
   rows.check_calibration_numbers(trip) catch _ { return :held(:untrusted) }
   periods.check_order(recorded) catch _ { return :held(:untrusted) }
 
   start = recorded.find_where(row => row.time >= container.loaded) else return :held(:no_rows)
   counted = recorded[start..]
+  prove every first: Int, last: Int, limits: periods.Limits {
+    if qualifies(counted, first, last, limits) {
+      qualifies(recorded, start + first, start + last, limits)
+    }
+  } by {
+    earlier_rows_are_irrelevant(recorded, start, first, last, limits)
+  }
+
+  prove every first: Int, last: Int, limits: periods.Limits {
+    if first >= start and qualifies(recorded, first, last, limits) {
+      qualifies(counted, first - start, last - start, limits)
+    }
+  } by {
+    earlier_rows_are_irrelevant(recorded, start, first - start, last - start, limits)
+  }
+
   if treatments.earliest_completed(counted, container.schedules) is some(done) {
     return :released(done)
   }
