@@ -9,12 +9,24 @@ import ./wording { span, timestamp }
 
 pub fn lines(containers: [Container], decisions: [Decision?]) -> List<Text> {
   proved require decisions.size == containers.size
+  claim result.size == containers.size + 1
+  claim every at, container in containers { announces(result[at], container.name, decisions[at]) }
 
   List.filled_by(containers.size, at => line(containers[at].name, decisions[at]))
     + [totals(decisions)]
 }
 
+spec fn announces(text: Str, name: Str, decision: Decision?) -> Bool {
+  match releases.status_of(decision) {
+    :released => text.starts_with("{name} RELEASE: ")
+    :waiting => text.starts_with("{name} WAIT: ")
+    :held => text.starts_with("{name} HOLD: ")
+  }
+}
+
 fn line(name: Str, decision: Decision?) -> Text {
+  claim announces(result, name, decision)
+
   found = decision else return "{name} HOLD: no trip found"
   source = "{on_one_line(found.file_name)} trip {found.trip}"
   match found.standing {

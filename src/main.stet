@@ -215,6 +215,14 @@ fn extract(file: LoggerFile, options: ExtractOptions) {
 // Prints the answer, and returns whether every container is released.
 fn release(list: cli.File, files: [cli.File]) -> Bool {
   claim never panics
+  claim if succeeds { was_answered(list, files, result) }
+  claim if fails { io.printed() == [] or io.write_stdout failed _ }
+  claim if fails {
+    io.read failed _
+      or shipments.parse failed _
+      or read_recordings failed _
+      or io.write_stdout failed _
+  }
 
   containers = shipments.parse(io.read(list.path()))
   given = read_recordings(files)
@@ -223,15 +231,68 @@ fn release(list: cli.File, files: [cli.File]) -> Bool {
   decisions.all(decision => releases.status_of(decision) == :released)
 }
 
+// Whether just the answer for this list and these files reached standard output.
+spec fn was_answered(list: cli.File, files: [cli.File], are_all_released: Bool) -> Bool {
+  any shipments.parse(listed) returned containers {
+    (any io.read(path, _) returned bytes { path == list.path() and bytes == listed })
+      and any read_recordings(from) returned given {
+        identical(from, files) and any answer.lines(shown, decisions) returned lines {
+          shown == containers
+            and decisions == containers.map(container => releases.decide(container, given))
+            and are_all_released
+              == decisions.all(decision => decision?.standing is some(:released(_)))
+            and io.printed() == as_typed(lines)
+            and Console.print never called
+            and Stdout.write never called
+        }
+      }
+  }
+}
+
 fn read_recordings(files: [cli.File]) -> List<Recording> {
+  // No file is passed over, since it might hold a newer trip, and no trip comes from elsewhere.
+  claim if succeeds {
+    every file in files { has_trips_of(result, file) }
+  }
+
+  claim if succeeds {
+    every recording in result {
+      any file in files { is_from(recording, file) }
+    }
+  }
+
+  claim if fails {
+    io.read failed _ or any recordings.in_file(_, _) returned found { found.is_empty() }
+  }
+
   var given = List<Recording>()
-  for file in files {
+  for at, file in files {
+    invariant every done in files[..at] { has_trips_of(given, done) }
+    invariant every recording in given {
+      any done in files { is_from(recording, done) }
+    }
+
     found = recordings.in_file(file.text(), io.read(file.path()))
     if found.is_empty() { fail error.other("{file}: {no_intact_page}") }
     given.append(found)
   }
 
   given
+}
+
+spec fn has_trips_of(given: [Recording], file: cli.File) -> Bool {
+  any io.read(path, _) returned bytes {
+    found = recordings.in_file(file.text(), bytes)
+    path == file.path()
+      and not found.is_empty()
+      and every recording in found { given.has(recording) }
+  }
+}
+
+spec fn is_from(recording: Recording, file: cli.File) -> Bool {
+  any io.read(path, _) returned bytes {
+    path == file.path() and recordings.in_file(file.text(), bytes).has(recording)
+  }
 }
 
 // Joins the lines, and restores any bytes of a file's name that aren't UTF-8.
@@ -295,6 +356,13 @@ fn main() -> u8 {
       io.read failed _ or could_not_write() or any io.read(path, _) returned bytes {
         path == file.path() and options.verdict_on(bytes) is none
       }
+    }
+  }
+
+  // `release` exits with 0 only if every container is released, and with 1 only if one isn't.
+  claim cli.read<Command> failed _ or any cli.read<Command>(_, _, _, _, _) returned asked {
+    if asked is :release(list, files) and result != 2 {
+      result <= 1 and was_answered(list, files, result == 0)
     }
   }
 
