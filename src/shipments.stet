@@ -3,7 +3,7 @@ must not panic
 
 import time
 import ./calibration { Celsius }
-import ./limit_values { ProbeList, Span }
+import ./limit_values { ProbeList, parse_span }
 import ./periods { Limits }
 import ./wording { timestamp }
 
@@ -97,8 +97,6 @@ fn parse_line(line: [u8]) -> Entry? {
     else => fail Problem.bad_keyword
   }
 }
-
-fn parse_span(word: Str) -> Span? { Span.of(try time.parse_duration(word)) }
 
 // time.parse alone would also take an offset, a fraction or a leap second.
 fn parse_time(word: Str) -> Moment? {

@@ -38,6 +38,7 @@ test "a doubtful line is refused, with its number" {
     ("schedule quick 1 1.115 3h 1h", :bad_temperature),
     ("schedule quick 1 1.11 0s 1h", :bad_span),
     ("schedule quick 1 1.11 14 1h", :bad_span),
+    ("schedule quick 1 1.11 1s1ns 1h", :bad_span),
     ("schedule unused 1 1.11 3h 1.5s", :bad_span),
     ("container B quick", :bad_container),
     ("container B quick 2027-01-01T00:00:00Z # late", :bad_container),
