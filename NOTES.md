@@ -35,5 +35,5 @@
 - A loading time has just the form `2027-01-01T00:00:00Z`, with no offset or fraction. A row at exactly that time counts.
 - Only one mistake in a list is reported: the first malformed line, or else the first container that's repeated or has an unknown treatment. Skipped lines are numbered too.
 - A trip's bytes include its damaged pages, so copies that are damaged differently differ. One that's only cut short doesn't.
-- `release` doesn't look at today's date. A period is still running if its row is the last on an intact page, however long ago that was.
+- `release` doesn't look at today's date. A container waits if its trip's last intact row is cold, however long ago that was, and even if damaged pages follow.
 - A line feed in a file's name is printed as `\n`, to keep rule 10. A due time after the year 9999 has a five-digit year.
