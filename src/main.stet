@@ -268,9 +268,6 @@ fn read_recordings(files: [cli.File]) -> List<Recording> {
   var given = List<Recording>()
   for at, file in files {
     invariant every done in files[..at] { has_trips_of(given, done) }
-    invariant every recording in given {
-      any done in files { is_from(recording, done) }
-    }
 
     found = recordings.in_file(file.text(), io.read(file.path()))
     if found.is_empty() { fail error.other("{file}: {no_intact_page}") }

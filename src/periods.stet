@@ -78,19 +78,6 @@ pub spec fn qualifies(rows: [Row], first: Int, last: Int, limits: Limits) -> Boo
   is_unbroken(rows, first, last, limits) and rows[last].time - rows[first].time >= limits.duration
 }
 
-// The rows before a period make no difference to it.
-pub proof fn earlier_rows_are_irrelevant(
-  rows: [Row],
-  start: Int,
-  first: Int,
-  last: Int,
-  limits: Limits,
-) {
-  require 0 <= start <= rows.size
-  claim is_unbroken(rows[start..], first, last, limits)
-    == (first >= 0 and is_unbroken(rows, start + first, start + last, limits))
-}
-
 // Whether every stretch that qualifies lies either within this period or wholly after it.
 spec fn is_first_at_full_length(period: Period, rows: [Row], limits: Limits) -> Bool {
   every first in 0..rows.size {

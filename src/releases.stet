@@ -6,7 +6,7 @@ import ./recordings { Recording, is_latest, is_of }
 import ./rows
 import ./shipments { Container }
 import ./treatments { Completion, Count, is_shown_by }
-import ./periods { earlier_rows_are_irrelevant, is_in_order, qualifies }
+import ./periods { Limits, is_in_order, qualifies }
 
 pub table Hold        | description: Str {
   copy_differs        | "another copy differs"
@@ -118,20 +118,18 @@ fn judge(trip: [Page], container: Container) -> Standing {
 
   start = recorded.find_where(row => row.time >= container.loaded) else return :held(:no_rows)
   counted = recorded[start..]
-  prove every first: Int, last: Int, limits: periods.Limits {
+
+  // Leaving out the earlier rows neither makes a period qualify nor stops one from doing so.
+  prove every first: Int, last: Int, limits: Limits {
     if qualifies(counted, first, last, limits) {
       qualifies(recorded, start + first, start + last, limits)
     }
-  } by {
-    earlier_rows_are_irrelevant(recorded, start, first, last, limits)
   }
 
-  prove every first: Int, last: Int, limits: periods.Limits {
+  prove every first: Int, last: Int, limits: Limits {
     if first >= start and qualifies(recorded, first, last, limits) {
       qualifies(counted, first - start, last - start, limits)
     }
-  } by {
-    earlier_rows_are_irrelevant(recorded, start, first - start, last - start, limits)
   }
 
   if treatments.earliest_completed(counted, container.schedules) is some(done) {

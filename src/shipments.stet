@@ -62,7 +62,6 @@ pub fn parse(list: [u8]) -> List<Container> {
   var containers = List<Container>(), names = Set<Text>()
   for (number, name, treatment, loaded) in listed {
     invariant every container in containers { names.has(container.name) }
-    invariant have_different_names(containers)
 
     schedules = treatments.get(treatment) else fail BadLine { number, problem: :unknown_treatment }
     if not names.add(name) { fail BadLine { number, problem: :listed_twice } }

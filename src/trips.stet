@@ -66,6 +66,7 @@ pub fn split(file: [Page]) -> List<Trip> {
         and every at in trip.first_page + 1..trip.end_page { not begins_another_trip(file, at) }
     }
 
+    // The first intact page always begins a trip.
     invariant if trips.is_empty() {
       every at in 0..index { file[at] is :damaged(_) }
     }
