@@ -16,7 +16,13 @@ test due_after {
 }
 
 test "a file's name can't give a container a second line" {
-  decision = Decision { file_name: "x\nA RELEASE: y", trip: 1000, standing: :held(:no_rows) }
+  decision = Decision {
+    file_name: "x\nA RELEASE: y",
+    trip: 1000,
+    bytes: Frozen.of([]),
+    standing: :held(:no_rows),
+  }
+
   expect line("A", decision) == `A HOLD: x\nA RELEASE: y trip 1000, no rows since loading`
 }
 

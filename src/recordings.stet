@@ -4,15 +4,15 @@ must not panic
 import ./trips { Trip }
 import ./pages
 
-// One trip, as one file holds it.
-pub data Recording { file_name: Text, trip: Trip, bytes: List<u8>, precedes_unnamed: Bool }
+// One trip, as one file holds it. Its bytes are shared, so a decision keeps them without a copy.
+pub data Recording { file_name: Text, trip: Trip, bytes: Frozen<List<u8>>, precedes_unnamed: Bool }
 
 pub fn in_file(file_name: Str, file: [u8]) -> List<Recording> {
   spec expected = trips.split(pages.decode_file(file))
   claim result.size == expected.size and every at, recording in result {
     recording.file_name == file_name
       and recording.trip == expected[at]
-      and recording.bytes == expected[at].bytes_in(file)
+      and recording.bytes.value == expected[at].bytes_in(file)
       and recording.precedes_unnamed == (at + 1 < expected.size and not expected[at + 1].is_named())
   }
 
@@ -20,7 +20,7 @@ pub fn in_file(file_name: Str, file: [u8]) -> List<Recording> {
   List.filled_by(found.size, at => Recording {
     file_name,
     trip: found[at],
-    bytes: found[at].bytes_in(file),
+    bytes: Frozen.of(copy found[at].bytes_in(file)),
     precedes_unnamed: found.get(at + 1) is some(next) and not next.is_named(),
   })
 }

@@ -17,7 +17,9 @@ pub table Hold        | description: Str {
 }
 
 pub type Standing = released(Completion) | waiting(Count) | held(Hold)
-pub data Decision { file_name: Text, trip: u16, standing: Standing }
+
+// `bytes` is the copy of the trip that was judged, which its file and number may not single out.
+pub data Decision { file_name: Text, trip: u16, bytes: Frozen<List<u8>>, standing: Standing }
 
 pub type Status = released | waiting | held
 
@@ -37,8 +39,9 @@ pub fn decide(container: Container, given: [Recording]) -> Decision? {
       is_longest_copy(used, given, container.name)
         and decision.file_name == used.file_name
         and decision.trip == used.trip.number
+        and decision.bytes.value == used.bytes.value
         and if is_beyond_doubt(used, given, container.name) {
-          decision.standing == judge(pages.decode_file(used.bytes), container)
+          decision.standing == judge(pages.decode_file(used.bytes.value), container)
         } else {
           decision.standing is :held(_)
         }
@@ -47,15 +50,20 @@ pub fn decide(container: Container, given: [Recording]) -> Decision? {
 
   copies = recordings.latest_copies(given, container.name)
   longest = try copies.max_by(recording => recording.bytes.size)
-  standing: Standing = if copies.any(other => not longest.bytes.starts_with(other.bytes)) {
+  standing: Standing = if copies.any(other => not longest.bytes.starts_with(other.bytes.value)) {
     :held(:copy_differs)
   } else if copies.any(other => other.precedes_unnamed) {
     :held(:followed_by_unnamed)
   } else {
-    judge(pages.decode_file(longest.bytes), container)
+    judge(pages.decode_file(longest.bytes.value), container)
   }
 
-  Decision { file_name: longest.file_name, trip: longest.trip.number, standing }
+  Decision {
+    file_name: longest.file_name,
+    trip: longest.trip.number,
+    bytes: longest.bytes,
+    standing,
+  }
 }
 
 spec fn is_longest_copy(used: Recording, given: [Recording], container: Str) -> Bool {
@@ -67,7 +75,7 @@ spec fn is_longest_copy(used: Recording, given: [Recording], container: Str) -> 
 spec fn is_beyond_doubt(used: Recording, given: [Recording], container: Str) -> Bool {
   every other in given {
     if is_latest(other, given, container) {
-      used.bytes.starts_with(other.bytes) and not other.precedes_unnamed
+      used.bytes.starts_with(other.bytes.value) and not other.precedes_unnamed
     }
   }
 }
@@ -79,7 +87,7 @@ pub proof fn release_needs_its_own_cold_period(container: Container, given: [Rec
       and done.count.from >= container.loaded
       and any used in given {
         is_latest(used, given, container.name)
-          and is_shown_by(done, rows.calibrate(pages.decode_file(used.bytes)))
+          and is_shown_by(done, rows.calibrate(pages.decode_file(used.bytes.value)))
       }
   }
 }

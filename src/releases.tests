@@ -38,6 +38,13 @@ test "the longest copy is used, and then the first given" {
   expect outcome([passing()[..each(128, 300)], passing(), passing()]) == ("1", released(0))
 }
 
+test "a decision keeps the copy that was judged, even if its number is shared" {
+  file = voyage(1, "B", 0, [cold]) + passing()[..256] + passing() + voyage(1, "A", -9, [warm])
+  container = Container { name: "A", loaded: time_at(0), schedules: [quick] }
+  decision = decide(container, recordings.in_file("0", file)) else panic("A has a trip")
+  expect (decision.standing, decision.bytes.value) == (released(0), passing())
+}
+
 test "a copy differs even if it's only by damage" {
   other = each(voyage(1, "A", 0, [warm]), passing()[..128] + damaged_page)
   expect outcome([passing(), passing(), other]) == ("0", :held(:copy_differs))
