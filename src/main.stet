@@ -9,30 +9,32 @@ import ./pages { Page }
 import ./periods { Limits }
 import ./reasons { Evidence }
 import ./recordings { Recording }
-import ./releases
+import ./releases { Decision }
 import ./report
 import ./rows
 import ./samples { Scenario }
 import ./trips { Trip }
 import ./verdicts { is_extract_of, names_its_container, rows_of, trip_for, verdict_for }
 import ./limit_values { ProbeList, Span }
-import ./shipments
+import ./shipments { Container }
 import ./answer
 
 // No file is ever replaced or removed.
-claim never uses files except [io.read, io.save_new]
+claim never uses files except [io.read, io.save_new, io.make_folders]
 
 const not_qualified_code: u8 = 1
 const error_code: u8 = 2
 const no_intact_page: LogLine = "this isn't a logger file, or all of it is damaged"
+const name_characters = ascii_set_where(c => c is 'A'..='Z' | 'a'..='z' | '0'..='9' | '-' | '_')
 
 // Checks a refrigerated container's logger file for an unbroken cold period.
 type Command =
-  | sample(SampleOptions)                    // write a sample logger file
-  | trips(file: cli.File)                    // list a file's trips
-  | decode(file: cli.File, DecodeOptions)    // print a file's events and calibrated temperatures
-  | check(file: cli.File, CheckOptions)      // look for the cold period that a shipment requires
-  | release(list: cli.File, files: Files)    // say which of a shipment's containers can be released
+  | sample(SampleOptions)                  // write a sample logger file
+  | trips(file: cli.File)                  // list a file's trips
+  | decode(file: cli.File, DecodeOptions)  // print a file's events and calibrated temperatures
+  | check(file: cli.File, CheckOptions)    // look for the cold period that a shipment requires
+  // say which of a shipment's containers can be released
+  | release(list: cli.File, files: Files, ReleaseOptions)
   | extract(file: cli.File, ExtractOptions)  // copy one trip into its own file
 
 Command is cli.Cli
@@ -74,6 +76,12 @@ spec fn CheckOptions.as_limits(self) -> Limits {
     max_gap: @max_gap,
   }
 }
+
+data ReleaseOptions {
+  out_dir: cli.File?,  // also save each released container's trip, as DIR/NAME.fcl
+}
+
+ReleaseOptions is cli.Cli { out_dir as "--out-dir DIR" }
 
 data ExtractOptions {
   trip: u16?,     // the trip to copy, if the file has several
@@ -212,10 +220,11 @@ fn extract(file: LoggerFile, options: ExtractOptions) {
   io.save_new(options.out.path(), trip.bytes_in(file.bytes))
 }
 
-// Prints the answer, and returns whether every container is released.
-fn release(list: cli.File, files: [cli.File]) -> Bool {
+// Saves the released trips if it's asked to, prints the answer, and returns the exit code.
+fn release(list: cli.File, files: [cli.File], options: ReleaseOptions) -> u8 {
   claim never panics
-  claim if succeeds { was_answered(list, files, result) }
+  claim if succeeds and result != 2 { result <= 1 and was_answered(list, files, result == 0) }
+  claim if succeeds and result == 2 { save_trip failed _ }
   claim if fails { io.printed() == [] or io.write_stdout failed _ }
   claim if fails {
     io.read failed _
@@ -227,8 +236,16 @@ fn release(list: cli.File, files: [cli.File]) -> Bool {
   containers = shipments.parse(io.read(list.path()))
   given = read_recordings(files)
   decisions = containers.map(container => releases.decide(container, given))
+  are_saved = if options.out_dir is some(folder) {
+    save_released(folder, containers, decisions)
+  } else {
+    true
+  }
+
   io.write_stdout(as_typed(answer.lines(containers, decisions)))
-  decisions.all(decision => releases.status_of(decision) == :released)
+  if not are_saved { return error_code }
+  if decisions.all(decision => releases.status_of(decision) == :released) { return 0 }
+  not_qualified_code
 }
 
 // Whether just the answer for this list and these files reached standard output.
@@ -292,6 +309,33 @@ spec fn is_from(recording: Recording, file: cli.File) -> Bool {
   }
 }
 
+// Returns false if a trip couldn't be saved, having said why and gone on to the others.
+fn save_released(folder: cli.File, containers: [Container], decisions: [Decision?]) -> Bool {
+  proved require decisions.size == containers.size
+
+  var are_saved = true
+  for at, container in containers {
+    if decisions[at] is some(decision) and decision.standing is :released(_) {
+      save_trip(folder, container.name, decision.bytes.value) catch e {
+        reason = "{container.name}'s trip can't be saved: {e}"
+        Log.line("coldcheck: {system.unquoted_line(reason)}")
+        are_saved = false
+      }
+    }
+  }
+
+  are_saved
+}
+
+fn save_trip(folder: cli.File, name: Str, bytes: [u8]) {
+  if not name.bytes.all(byte => name_characters.has(byte)) {
+    fail error.other("its name may have only ASCII letters, digits, - and _")
+  }
+
+  io.make_folders(folder.path())
+  io.save_new("{folder.path()}/{name}.fcl", bytes)
+}
+
 // Joins the lines, and restores any bytes of a file's name that aren't UTF-8.
 fn as_typed(lines: [Text]) -> List<u8> { system.raw_name_bytes(lines.join("\n") + "\n") }
 
@@ -304,7 +348,8 @@ fn run(command: Command) -> u8 {
         options.out is some(out) and path == out.path() and was_read_from(file, options.trip, saved)
       :extract(file, options) =>
         path == options.out.path() and was_read_from(file, options.trip, saved)
-      :trips(_) | :decode(_, _) | :release(_, _) => false
+      :release(_, _, options) => options.out_dir is not none
+      :trips(_) | :decode(_, _) => false
     }
   }
 
@@ -319,7 +364,7 @@ fn run(command: Command) -> u8 {
     :trips(file) => list_trips(load(file))
     :decode(file, options) => decode(load(file), options)
     :check(file, options) => if not check(load(file), options) { return not_qualified_code }
-    :release(list, files) => if not release(list, files) { return not_qualified_code }
+    :release(list, files, options) => return release(list, files, options)
     :extract(file, options) => extract(load(file), options)
   }
 
@@ -358,7 +403,7 @@ fn main() -> u8 {
 
   // `release` exits with 0 only if every container is released, and with 1 only if one isn't.
   claim cli.read<Command> failed _ or any cli.read<Command>(_, _, _, _, _) returned asked {
-    if asked is :release(list, files) and result != 2 {
+    if asked is :release(list, files, _) and result != 2 {
       result <= 1 and was_answered(list, files, result == 0)
     }
   }

@@ -1,11 +1,11 @@
 // These tests run the real main on a simulated machine.
 import server/scenarios {
-  CommandResult, check_all_or_nothing, check_concurrent, read_file, read_file_bytes, run_command,
-  write_file,
+  CommandResult, check_all_or_nothing, check_concurrent, main_host, read_file, read_file_bytes,
+  run_command, write_file,
 }
 import ./fixtures { calibrated, cold, damaged_page, hourly, trip_bytes, voyage, warm }
 import ./packing { Reading }
-import ./pages { Header }
+import ./pages { Header, Label }
 import ./trips
 
 // The machine starts with notes.txt, and all.fcl, which has the five sample trips.
@@ -609,5 +609,176 @@ test "one file that can't be read stops the whole shipment" with scenarios {
 
     outcome = run_command("release yard.txt")
     expect (outcome.exit_code, outcome.stdout) == (2, "")
+  })
+}
+
+// Of the sample's containers, this releases 2 and 5, has 3 wait and holds 4.
+fn with_vessel(scene: fn()) {
+  with_tool(() => {
+    list = """
+      schedule citrus 1,2,3 1.11 14d 2h
+      schedule citrus 1,2,3 1.67 16d 2h
+      schedule loose 1,2,3 1.11 14d 1d
+      schedule grapes 1,2,3 0.00 10d 2h
+      container DEMU0000002 citrus 2027-01-21T00:00:00Z
+      container DEMU0000003 citrus 2027-02-10T00:00:00Z
+      container DEMU0000004 grapes 2027-03-02T00:00:00Z
+      container DEMU0000005 loose 2027-03-23T00:00:00Z
+
+      """
+    write_file("ship.txt", list)
+    write_file("season.fcl", bytes_of("all.fcl"))
+    scene()
+  })
+}
+
+fn is_folder(path: Str) -> Bool { main_host().edit_disk(disk => disk.is_folder(path)) }
+fn file_count() -> Int { main_host().edit_disk(disk => disk.files.size) }
+
+test "release saves just the released trips, as extract would" with scenarios {
+  with_vessel(() => {
+    stdout = """
+      DEMU0000002 RELEASE: season.fcl trip 2, 1.67 C for 16d, cold from 2027-01-21T04:00:00Z, completed 2027-02-06T04:00:00Z
+      DEMU0000003 WAIT: season.fcl trip 3, 1.11 C for 14d, cold from 2027-02-16T11:00:00Z, due 2027-03-02T11:00:00Z
+      DEMU0000004 HOLD: season.fcl trip 4, no schedule is met or running
+      DEMU0000005 RELEASE: season.fcl trip 5, 1.11 C for 14d, cold from 2027-03-23T00:00:00Z, completed 2027-04-06T00:00:00Z
+      2 released, 1 waiting, 1 held
+
+      """
+    before = file_count()
+    expect run_command("release ship.txt season.fcl") == CommandResult { exit_code: 1, stdout }
+    expect file_count() == before
+    expect run_command("release ship.txt season.fcl --out-dir papers/voyage7")
+      == CommandResult { exit_code: 1, stdout }
+    expect file_count() == before + 2
+
+    for trip in [2, 5] {
+      expect run_command("extract season.fcl --trip {trip} --out {trip}.fcl") == CommandResult {}
+      expect bytes_of("papers/voyage7/DEMU000000{trip}.fcl") == bytes_of("{trip}.fcl")
+    }
+
+    expect run_command("trips papers/voyage7/DEMU0000005.fcl").stdout
+      == "trip 5: container DEMU0000005, oranges, 388 rows"
+        + " from 2027-03-22T00:00:00Z to 2027-04-07T15:00:00Z, 1 damaged page\n"
+  })
+}
+
+test "the importer can release a container from its saved trip" with scenarios {
+  with_vessel(() => {
+    expect run_command("release ship.txt season.fcl --out-dir papers/voyage7").exit_code == 1
+    write_file(
+      "again.txt",
+      "schedule citrus 1,2,3 1.67 16d 2h\ncontainer DEMU0000002 citrus 2027-01-21T00:00:00Z\n",
+    )
+    stdout = """
+      DEMU0000002 RELEASE: papers/voyage7/DEMU0000002.fcl trip 2, 1.67 C for 16d, cold from 2027-01-21T04:00:00Z, completed 2027-02-06T04:00:00Z
+      1 released, 0 waiting, 0 held
+
+      """
+    expect run_command("release again.txt papers/voyage7/DEMU0000002.fcl --out-dir importer")
+      == CommandResult { stdout }
+    expect bytes_of("importer/DEMU0000002.fcl") == bytes_of("papers/voyage7/DEMU0000002.fcl")
+  })
+}
+
+test "a release that's refused makes no file or folder" with scenarios {
+  with_vessel(() => {
+    before = file_count()
+    mistakes = [
+      "notes.txt season.fcl --out-dir papers",
+      "ship.txt season.fcl missing.fcl --out-dir papers",
+      "ship.txt season.fcl notes.txt --out-dir papers",
+      "ship.txt season.fcl --out-dir ''",
+      "ship.txt season.fcl --out-dir=",
+      "ship.txt season.fcl --out-dir papers --out-dir papers",
+    ]
+    for arguments in mistakes {
+      outcome = run_command("release {arguments}")
+      expect (outcome.exit_code, outcome.stdout) == (2, "")
+      expect file_count() == before and not is_folder("papers")
+    }
+  })
+}
+
+const release_to_papers = "release yard.txt a.fcl --out-dir papers"
+
+fn passing(name: Label) -> List<u8> { voyage(3, name, 0, [cold, cold, cold, cold]) }
+fn two_more_rows() -> List<u8> { trip_bytes(3, [(4, hourly([1], [cold, cold]))]) }
+
+// yard.txt lists these containers, and a.fcl has a trip 3 for each that releases it.
+fn with_released(names: [Label], scene: fn()) {
+  with_tool(() => {
+    listed = names.map(name => "container {name} quick 2027-01-02T00:00:00Z\n")
+    write_file("yard.txt", "schedule quick 1 1.11 3h 1h\n" + listed.join(""))
+    write_file("a.fcl", names.flat_map(name => passing(name)))
+    scene()
+  })
+}
+
+// The whole answer for yard.txt and a.fcl, with the reason that each of these trips wasn't saved.
+fn unsaved(reasons: [(Str, Str)]) -> CommandResult {
+  lines = reasons.map(((name, reason)) => "coldcheck: {name}'s trip can't be saved: {reason}\n")
+  CommandResult {
+    exit_code: 2,
+    stdout: run_command("release yard.txt a.fcl").stdout,
+    stderr: lines.join(""),
+  }
+}
+
+const bad_name = "its name may have only ASCII letters, digits, - and _"
+
+test "the judged copy is saved, though its number is shared and another can't be" with scenarios {
+  with_released(["../TEST1", "TEST0000002"], () => {
+    longest = passing("TEST0000002") + two_more_rows()
+    write_file("a.fcl", voyage(1, "../TEST1", 0, [cold, cold, cold, cold]) + passing("TEST0000002"))
+    write_file(
+      "b.fcl",
+      passing("TEST0000003") + voyage(4, "TEST0000004", 0, [cold, cold, cold, cold]) + longest,
+    )
+    expect run_command("release yard.txt a.fcl b.fcl --out-dir papers") == CommandResult {
+      exit_code: 2,
+      stdout: """
+        ../TEST1 RELEASE: a.fcl trip 1, 1.11 C for 3h, cold from 2027-01-02T00:00:00Z, completed 2027-01-02T03:00:00Z
+        TEST0000002 RELEASE: b.fcl trip 3, 1.11 C for 3h, cold from 2027-01-02T00:00:00Z, completed 2027-01-02T03:00:00Z
+        2 released, 0 waiting, 0 held
+
+        """,
+      stderr: "coldcheck: ../TEST1's trip can't be saved: {bad_name}\n",
+    }
+
+    expect bytes_of("papers/TEST0000002.fcl") == longest
+    expect read_file_bytes("TEST1.fcl") is none
+  })
+}
+
+test "a name may have letters, digits, dashes and underscores" with scenarios {
+  with_released(["-AZaz09_"], () => {
+    expect run_command(release_to_papers).exit_code == 0
+    expect bytes_of("papers/-AZaz09_.fcl") == passing("-AZaz09_")
+  })
+}
+
+test "any other name is refused before the folder is made" with scenarios {
+  name: Label = each("A.1", "..", "A/1", `A\1`, "A:", "@A", "A[", "A*")
+  with_released([name], () => {
+    expect run_command(release_to_papers) == unsaved([(name, bad_name)])
+    expect not is_folder("papers")
+  })
+}
+
+test "if nothing is released, no folder is made and no name matters" with scenarios {
+  with_released(["A", "B.1", "C.1"], () => {
+    write_file("a.fcl", voyage(1, "A", 0, [warm]) + voyage(2, "B.1", 0, [cold]))
+    expect run_command(release_to_papers) == run_command("release yard.txt a.fcl")
+    expect not is_folder("papers")
+  })
+}
+
+test "each container is named if the folder can't be made" with scenarios {
+  with_released(["A", "B"], () => {
+    write_file("papers", "keep me")
+    reason = `"papers": it isn't a folder`
+    expect run_command(release_to_papers) == unsaved([("A", reason), ("B", reason)])
+    expect read_file("papers") == "keep me"
   })
 }

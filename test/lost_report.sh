@@ -25,3 +25,8 @@ for trip in 2 1; do
   echo "container DEMU000000$trip citrus 2027-01-01T00:00:00Z" >>"ship$trip.txt"
   lose_output release "ship$trip.txt" all.fcl
 done
+
+# A released trip is saved first, in folders that weren't there, and stays.
+"$PROGRAM" extract all.fcl --trip 1 --out one.fcl || exit 1
+expect_no_verdict closed release ship1.txt all.fcl --out-dir papers/voyage7 >&-
+cmp one.fcl papers/voyage7/DEMU0000001.fcl
