@@ -20,7 +20,7 @@ import ./shipments { Container }
 import ./answer
 
 // No file is ever replaced or removed.
-claim never uses files except [io.read, io.save_new, io.make_folders]
+claim never uses files except [io.read, io.stat, io.save_new, io.make_folders, io.sync_parent]
 
 const not_qualified_code: u8 = 1
 const error_code: u8 = 2
@@ -332,8 +332,22 @@ fn save_trip(folder: cli.File, name: Str, bytes: [u8]) {
     fail error.other("its name may have only ASCII letters, digits, - and _")
   }
 
+  path: Path = "{folder.path()}/{name}.fcl"
   io.make_folders(folder.path())
-  io.save_new("{folder.path()}/{name}.fcl", bytes)
+  io.save_new(path, bytes) catch io.Error { reason: :exists, .. } {
+    if not already_holds(path, bytes) {
+      fail error.other("{path} already exists and differs, and no file is ever overwritten")
+    }
+
+    // The run that saved it may have been killed before its name was safely on the disk.
+    io.sync_parent(path)
+  }
+}
+
+fn already_holds(path: Path, bytes: [u8]) -> Bool {
+  // Look first, since reading a pipe could wait forever, and a huge file could fill memory.
+  found = io.stat(path) else return false
+  found.kind == :file and found.size == bytes.size and io.read(path) == bytes
 }
 
 // Joins the lines, and restores any bytes of a file's name that aren't UTF-8.

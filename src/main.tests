@@ -782,3 +782,56 @@ test "each container is named if the folder can't be made" with scenarios {
     expect read_file("papers") == "keep me"
   })
 }
+
+const a_differs = `"papers/A.fcl" already exists and differs, and no file is ever overwritten`
+
+test "a trip that's already there counts as saved, even on a full disk" with scenarios {
+  with_released(["A", "B"], () => {
+    write_file("papers/A.fcl", passing("A"))
+    usual = run_command("release yard.txt a.fcl")
+    expect run_command(release_to_papers) == usual
+    expect bytes_of("papers/A.fcl") + bytes_of("papers/B.fcl") == bytes_of("a.fcl")
+
+    main_host().edit_disk(disk => { disk.free_bytes = 0 })
+    expect run_command(release_to_papers) == usual
+  })
+}
+
+test "a file that differs is kept, even if it's an earlier copy of the trip" with scenarios {
+  with_released(["A", "B"], () => {
+    newest = passing("A") + two_more_rows()
+    write_file("a.fcl", newest + passing("B"))
+    kept = each(passing("A"), passing("A") + damaged_page, newest + damaged_page, List<u8>())
+    write_file("papers/A.fcl", kept)
+    expect run_command(release_to_papers) == unsaved([("A", a_differs)])
+    expect (bytes_of("papers/A.fcl"), bytes_of("papers/B.fcl")) == (kept, passing("B"))
+  })
+}
+
+test "two containers never share a file on a disk that ignores case" with scenarios {
+  with_released(["a", "A"], () => {
+    main_host().edit_disk(disk => { disk.ignores_case = true })
+    expect run_command(release_to_papers) == unsaved([("A", a_differs)])
+    expect bytes_of("papers/a.fcl") == passing("a")
+  })
+}
+
+test "a saved trip stays if its container is later held" with scenarios {
+  with_released(["A"], () => {
+    expect run_command(release_to_papers).exit_code == 0
+    write_file("a.fcl", passing("A") + voyage(4, "A", 9, [warm]))
+    expect run_command(release_to_papers) == run_command("release yard.txt a.fcl")
+    expect bytes_of("papers/A.fcl") == passing("A")
+  })
+}
+
+test "a crash never leaves part of a released trip, and the next run saves it" with scenarios {
+  with_released(["A"], () => check_all_or_nothing("{release_to_papers}/voyage7"))
+}
+
+test "two releases to one folder act as if one ran after the other" with scenarios {
+  with_released(["A"], () => {
+    write_file("b.fcl", passing("A") + each(List<u8>(), two_more_rows()))
+    check_concurrent(release_to_papers, "release yard.txt b.fcl --out-dir papers")
+  })
+}
