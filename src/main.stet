@@ -148,6 +148,11 @@ fn check(file: LoggerFile, options: CheckOptions) -> Bool {
   // A refusal prints nothing, and a trip that gets no verdict isn't saved.
   claim if fails { io.printed() == [] or io.write_stdout failed _ }
   claim if expected is none { io.save_new never called }
+  claim before io.save_new(path, saved, _) {
+    options.out is some(out)
+      and path == out.path()
+      and is_extract_of(saved, file.bytes, options.trip)
+  }
 
   // A verdict comes with that same trip's whole report, which names its container.
   claim if succeeds {
@@ -224,7 +229,12 @@ fn extract(file: LoggerFile, options: ExtractOptions) {
 fn release(list: cli.File, files: [cli.File], options: ReleaseOptions) -> u8 {
   claim never panics
   claim if succeeds and result != 2 { result <= 1 and was_answered(list, files, result == 0) }
-  claim if succeeds and result == 2 { save_trip failed _ }
+  claim if succeeds { (result == 2) == (save_trip failed _) }
+  claim if succeeds and result != 2 and options.out_dir is some(folder) {
+    has_every_released_trip(folder, list, files)
+  }
+
+  claim before save_trip(_, _, _) { io.write_stdout never called }
   claim if fails { io.printed() == [] or io.write_stdout failed _ }
   claim if fails {
     io.read failed _
@@ -251,19 +261,22 @@ fn release(list: cli.File, files: [cli.File], options: ReleaseOptions) -> u8 {
 // Whether just the answer for this list and these files reached standard output.
 spec fn was_answered(list: cli.File, files: [cli.File], are_all_released: Bool) -> Bool {
   any shipments.parse(listed) returned containers {
-    (any io.read(path, _) returned bytes { path == list.path() and bytes == listed })
-      and any read_recordings(from) returned given {
-        identical(from, files) and any answer.lines(shown, decisions) returned lines {
-          shown == containers
-            and decisions == containers.map(container => releases.decide(container, given))
-            and are_all_released
-              == decisions.all(decision => decision?.standing is some(:released(_)))
-            and io.printed() == as_typed(lines)
-            and Console.print never called
-            and Stdout.write never called
-        }
+    was_read(list, listed) and any read_recordings(from) returned given {
+      identical(from, files) and any answer.lines(shown, decisions) returned lines {
+        shown == containers
+          and decisions == containers.map(container => releases.decide(container, given))
+          and are_all_released
+            == decisions.all(decision => decision?.standing is some(:released(_)))
+          and io.printed() == as_typed(lines)
+          and Console.print never called
+          and Stdout.write never called
       }
+    }
   }
+}
+
+spec fn was_read(file: cli.File, contents: [u8]) -> Bool {
+  any io.read(path, _) returned bytes { path == file.path() and bytes == contents }
 }
 
 fn read_recordings(files: [cli.File]) -> List<Recording> {
@@ -312,6 +325,10 @@ spec fn is_from(recording: Recording, file: cli.File) -> Bool {
 // Returns false if a trip couldn't be saved, having said why and gone on to the others.
 fn save_released(folder: cli.File, containers: [Container], decisions: [Decision?]) -> Bool {
   proved require decisions.size == containers.size
+  claim result == (save_trip never failed)
+  claim if result {
+    every at, container in containers { has_if_released(folder, container.name, decisions[at]) }
+  }
 
   var are_saved = true
   for at, container in containers {
@@ -328,11 +345,16 @@ fn save_released(folder: cli.File, containers: [Container], decisions: [Decision
 }
 
 fn save_trip(folder: cli.File, name: Str, bytes: [u8]) {
+  claim if succeeds { has_trip(folder, name, bytes) }
+  claim if fails {
+    not is_plain_name(name) or io.make_folders failed _ or io.save_new failed _
+  }
+
   if not name.bytes.all(byte => name_characters.has(byte)) {
     fail error.other("its name may have only ASCII letters, digits, - and _")
   }
 
-  path: Path = "{folder.path()}/{name}.fcl"
+  path = path_for(folder, name)
   io.make_folders(folder.path())
   io.save_new(path, bytes) catch io.Error { reason: :exists, .. } {
     if not already_holds(path, bytes) {
@@ -344,17 +366,73 @@ fn save_trip(folder: cli.File, name: Str, bytes: [u8]) {
   }
 }
 
+fn path_for(folder: cli.File, name: Str) -> Path { "{folder.path()}/{name}.fcl" }
+
 fn already_holds(path: Path, bytes: [u8]) -> Bool {
   // Look first, since reading a pipe could wait forever, and a huge file could fill memory.
   found = io.stat(path) else return false
   found.kind == :file and found.size == bytes.size and io.read(path) == bytes
 }
 
+spec fn is_plain_name(name: Str) -> Bool {
+  every byte in name.bytes {
+    byte.is_letter() or byte.is_digit() or byte == '-' or byte == '_'
+  }
+}
+
+spec fn is_path_for(path: Path, folder: cli.File, name: Str) -> Bool {
+  is_plain_name(name) and path == path_for(folder, name)
+}
+
+// Whether just these bytes were saved under this name, or were found there.
+spec fn has_trip(folder: cli.File, name: Str, bytes: [u8]) -> Bool {
+  (any io.save_new(path, saved, _) returned _ {
+    is_path_for(path, folder, name) and saved == bytes
+  }) or any io.read(path, _) returned found { is_path_for(path, folder, name) and found == bytes }
+}
+
+spec fn has_if_released(folder: cli.File, name: Str, decision: Decision?) -> Bool {
+  if decision is some(made) and made.standing is :released(_) {
+    has_trip(folder, name, made.bytes.value)
+  }
+}
+
+spec fn has_every_released_trip(folder: cli.File, list: cli.File, files: [cli.File]) -> Bool {
+  any shipments.parse(listed) returned containers {
+    was_read(list, listed) and any read_recordings(from) returned given {
+      identical(from, files) and every container in containers {
+        has_if_released(folder, container.name, releases.decide(container, given))
+      }
+    }
+  }
+}
+
+// Whether this is a released container's path, and the copy of its trip that was judged.
+spec fn is_released_trip(
+  path: Path,
+  bytes: [u8],
+  folder: cli.File,
+  list: cli.File,
+  files: [cli.File],
+) -> Bool {
+  any shipments.parse(listed) returned containers {
+    was_read(list, listed) and any read_recordings(from) returned given {
+      identical(from, files) and any container in containers {
+        is_path_for(path, folder, container.name)
+          and releases.decide(container, given) is some(decision)
+          and decision.standing is :released(_)
+          and decision.bytes.value == bytes
+      }
+    }
+  }
+}
+
 // Joins the lines, and restores any bytes of a file's name that aren't UTF-8.
 fn as_typed(lines: [Text]) -> List<u8> { system.raw_name_bytes(lines.join("\n") + "\n") }
 
 fn run(command: Command) -> u8 {
-  // All that's saved is a sample or the chosen trip's own bytes, and only where --out says.
+  // All that's saved is a sample or a chosen or released trip's own bytes, and only where --out or
+  // --out-dir says.
   claim before io.save_new(path, saved, _) {
     match command {
       :sample(options) => path == options.out.path()
@@ -362,7 +440,8 @@ fn run(command: Command) -> u8 {
         options.out is some(out) and path == out.path() and was_read_from(file, options.trip, saved)
       :extract(file, options) =>
         path == options.out.path() and was_read_from(file, options.trip, saved)
-      :release(_, _, options) => options.out_dir is not none
+      :release(list, files, options) =>
+        options.out_dir is some(folder) and is_released_trip(path, saved, folder, list, files)
       :trips(_) | :decode(_, _) => false
     }
   }
@@ -371,6 +450,17 @@ fn run(command: Command) -> u8 {
       and (command is :extract(_, _)
         or (command is :check(_, options) and options.out is not none)) {
     io.save_new returned _
+  }
+
+  claim if succeeds
+      and command is :release(list, files, options)
+      and options.out_dir is some(folder)
+      and result != 2 {
+    has_every_released_trip(folder, list, files)
+  }
+
+  claim before io.make_folders(path, _) {
+    command is :release(_, _, options) and options.out_dir is some(folder) and path == folder.path()
   }
 
   match command {
@@ -419,6 +509,13 @@ fn main() -> u8 {
   claim cli.read<Command> failed _ or any cli.read<Command>(_, _, _, _, _) returned asked {
     if asked is :release(list, files, _) and result != 2 {
       result <= 1 and was_answered(list, files, result == 0)
+    }
+  }
+
+  // With --out-dir, either of those means that every released container's trip is there.
+  claim cli.read<Command> failed _ or any cli.read<Command>(_, _, _, _, _) returned asked {
+    if asked is :release(list, files, options) and options.out_dir is some(folder) and result != 2 {
+      has_every_released_trip(folder, list, files)
     }
   }
 

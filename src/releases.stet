@@ -87,6 +87,7 @@ pub proof fn release_needs_its_own_cold_period(container: Container, given: [Rec
       and done.count.from >= container.loaded
       and any used in given {
         is_latest(used, given, container.name)
+          and decision.bytes.value == used.bytes.value
           and is_shown_by(done, rows.calibrate(pages.decode_file(used.bytes.value)))
       }
   }
