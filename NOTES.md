@@ -1,7 +1,8 @@
 # Notes
 
-## Open question
+## Open questions
 - Should a newer download replace a trip that `release` saved on an earlier morning? Rule 7 says that no file is overwritten, so it doesn't, even if the new copy only adds rows. `release` names the container and exits with 2 until the old file is moved away.
+- Will `--out-dir` hold a symbolic link to a list or to downloads that are kept elsewhere? An input that's named through such a link is refused with exit 2, though it's read without the option, so name it by its real path. Allowing it would take `may read anything` in package.stet.
 
 ## Rules that must always hold
 1. No period qualifies if a required probe read above the limit during it, after calibration, by however little, or gave an uncalibrated reading of any value.

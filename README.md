@@ -1,6 +1,6 @@
 # coldcheck
 
-Checks whether a refrigerated container's logger file shows the unbroken cold period that a shipment requires. It reports the qualifying period, or every reason that the count restarted, and extracts the trip into its own file. Given a shipment's list, it says which containers can be released.
+Checks whether a refrigerated container's logger file shows the unbroken cold period that a shipment requires. It reports the qualifying period, or every reason that the count restarted, and extracts the trip into its own file. Given a shipment's list, it says which containers can be released, and can save their trips.
 
 `stet release -o out/coldcheck` builds it. With out/ on your PATH:
 
@@ -36,7 +36,7 @@ A row of readings is *cold* if every required probe has a calibrated temperature
 FORMAT.md describes the logger's file. NOTES.md has the finer rules.
 
 ## Releasing a shipment
-`coldcheck release LIST FILE...` reads a list and one or more logger files, and saves nothing. With this in ship.txt:
+`coldcheck release LIST FILE...` reads a list and one or more logger files, and saves nothing unless it has `--out-dir`. With this in ship.txt:
 
     # Any one schedule of a treatment will do.
     schedule citrus 1,2,3 1.11 14d 2h
@@ -65,6 +65,16 @@ RELEASE names the period that was completed earliest. WAIT means that the trip's
 
 It exits with 0 if all are released, and otherwise with 1. It prints nothing and exits with 2 if the list has a mistake or no container, a file can't be read, or a logger file has no intact page.
 
+### Saving the released trips
+
+    coldcheck release ship.txt season.fcl --out-dir papers/voyage7
+
+This prints the same answer, but first saves papers/voyage7/DEMU0000002.fcl. Each released container gets such a file, with the copy of its trip that was judged, byte for byte as `extract` would write it. The folder, and any above it, is made only when there's a trip to save.
+
+You can use the same folder each morning. A file that already holds exactly that trip counts as saved. One that differs is never overwritten, even by a longer download of the same trip, so move it away to save the new one.
+
+A trip can't be saved if its file differs, its container's name has anything but ASCII letters, digits, `-` and `_`, or the system refuses. `release` then names the container and says why on standard error, saves the others, prints the whole answer and exits with 2.
+
 ## What's proved
 **From the file to the verdict** (src/main.stet, src/verdicts.stet)
 - Once its command line is accepted, `check` exits with 0 only if the trip that you chose, in the bytes read from the file that you named, has a qualifying period under your limits. It exits with 1 only if that trip has none.
@@ -80,6 +90,8 @@ It exits with 0 if all are released, and otherwise with 1. It prints nothing and
 - The order of the files never changes which containers are released, waiting or held.
 - The answer has a line for each container, in order, and one more. Each container's line begins with its name and the right one of RELEASE, WAIT and HOLD. A list that's accepted has at least one container, and none twice.
 - Once its command line is accepted, `release` exits with 0 only if every container is released, and with 1 only if one isn't. Either way, standard output has taken the answer and nothing else.
+- `release` saves a file only with `--out-dir`, only for a released container whose name is allowed, and only at the path that's made from that folder and name. The file holds the very copy that was judged, and is saved before the answer is printed. That the path is spelled DIR/NAME.fcl is only tested.
+- With `--out-dir`, it exits with 0 or 1 only if, for every released container, it saved that copy at that path or read exactly those bytes there.
 
 **Pages and readings** (src/pages.stet, src/layout.stet, src/calibration.stet, src/rows.stet)
 - Each field and reading is read from the place that FORMAT.md gives it. A page is damaged exactly when FORMAT.md says so, whatever the other pages hold, and changing any one byte of an intact page damages it.
@@ -93,7 +105,7 @@ It exits with 0 if all are released, and otherwise with 1. It prints nothing and
 - A trip is chosen exactly when it's the only one that matches.
 - Extraction saves just the chosen trip's own bytes, where `--out` says. They read back as the same pages, damage included, and as one trip with the same number, container and cargo.
 - Once a logger's file has been read, extraction fails only if the trip is missing or in doubt, or can't be saved.
-- The program only reads files and creates new ones.
+- The program only reads files, and creates new files and folders. It never replaces or removes one.
 
 **Restarts** (src/reasons.stet, src/report.stet)
 - Every restart has a section in the report, with a line for each of its reasons. At least one of them is a warm probe, an uncalibrated one or a gap over the limit.
@@ -117,6 +129,7 @@ No file can crash the code that decodes, lists, checks, reports or extracts it, 
 - That an extracted trip gets the same report word for word, and is never left half written, and that an existing file is refused.
 - That a shipment's list is parsed into the right containers, loading times and schedules, and that a mistake is refused with its line.
 - In `release`'s answer: the wording after RELEASE, WAIT or HOLD, joining the lines, the totals, which reason a hold gives, whether an unreleased container waits, which period is due earliest, and who wins a tie.
+- With `--out-dir`: that the folder is made only for a trip to save, that an identical file is accepted, and that a crash leaves no part of a trip under its name. Also that if one trip can't be saved, its container is named, the others are saved and the whole answer is printed.
 - Writing pages, the samples and the listings.
 
-The file is held in memory. A year of eight probes, read every minute, is a 10 MB file and is checked in under a second. `release` holds all its files, and takes about 4 seconds and 600 MB for 48 such containers. The checksums catch accidents, and not forgery.
+The file is held in memory. A year of eight probes, read every minute, is a 10 MB file and is checked in under a second. `release` holds all its files, and takes about 4 seconds and 600 MB for 48 such containers, or a second more to save them. The checksums catch accidents, and not forgery.
