@@ -76,59 +76,68 @@ You can use the same folder each morning. A file that already holds exactly that
 A trip can't be saved if its file differs, its container's name has anything but ASCII letters, digits, `-` and `_`, or the system refuses. `release` then names the container and says why on standard error, saves the others, prints the whole answer and exits with 2.
 
 ## What's proved
+A *qualifying period* begins and ends with cold rows, and lasts the required time. It has no gap over the limit, and no warm or uncalibrated reading of a required probe.
+
 **From the file to the verdict** (src/main.stet, src/verdicts.stet)
-- Once its command line is accepted, `check` exits with 0 only if the trip that you chose, in the bytes read from the file that you named, has a qualifying period under your limits. It exits with 1 only if that trip has none.
-- It then withholds a verdict only if the file can't be read, `--out` or the report can't be written, or the trip is missing, in doubt or can't be trusted. A trip can't be trusted, and never gets a verdict, if it has no intact header, its container is blank, its rows are out of time order or its intact pages give a probe one calibration number twice. `check` never saves such a trip.
-- A qualifying period has no warm or uncalibrated reading of a required probe, begins and ends with cold rows, has no gap over the limit, and lasts the required time.
-- Take any intact block of the trip, and read from its bytes a required probe's reading that's dated within that period. It isn't 4095. If it has a signal, the calibration that its block names is the probe's current one, on an intact page of the same trip, and puts it within the limit before any rounding.
+- `check` exits with 0 only if the trip that you chose, in the file that you named, has a qualifying period under your limits. It exits with 1 only if that trip has none.
+- A trip gets no verdict, and `check` doesn't save it, if it has no intact header, its container is blank, its rows are out of time order or it gives a probe one calibration number twice.
+- Any other trip gets a verdict, unless the file can't be read, it doesn't have exactly one trip that matches your choice, or `--out` or the report can't be written.
+- An inspector who works from the file's bytes finds no warm reading of a required probe in a qualifying period. Each such reading in an intact block either has no signal, or is within the limit before any rounding, by the probe's current calibration from the same trip.
 - The period that's chosen is the first that qualifies, at its full length.
-- A verdict is given only once standard output has taken the whole report, which is made from that same trip and those limits. Nothing else is printed. Its first line gives the number, container and cargo that are in the bytes of the trip's own intact header. Its last line begins `QUALIFIES` if the trip does, and `DOES NOT QUALIFY` if it doesn't.
+- `check` exits with 0 or 1 only after printing the whole report for that trip and those limits, and nothing else. The first line gives the number, container and cargo from the trip's own header. The last begins `QUALIFIES` if the trip does, and `DOES NOT QUALIFY` if it doesn't.
 
 **Releasing a shipment** (src/main.stet, src/recordings.stet, src/releases.stet, src/treatments.stet, src/answer.stet)
-- A container is released only if its own latest trip has a period, wholly since loading, that qualifies under a single one of its schedules. Every trip in every file that you named is considered, and no other.
-- It's always released if that trip has such a period, unless a copy differs, an unnamed trip follows a copy, or the trip can't be trusted. Then it's always held. No qualifying period since loading was completed before the one that's chosen.
+
+A container's *latest trip* is the one with the latest intact header that names it, in any of the files that you gave. A newer trip whose header is damaged is missed, unless it shows as an unnamed trip directly after that one, in the same file.
+- A container is released only if its latest trip has a period, wholly since loading, that qualifies under a single one of its schedules. The period that's chosen is the one completed earliest.
+- It's always held if a copy of that trip differs, an unnamed trip directly follows a copy, or `check` would refuse its row order or calibration numbers. Otherwise such a period always releases it.
 - The order of the files never changes which containers are released, waiting or held.
-- The answer has a line for each container, in order, and one more. Each container's line begins with its name and the right one of RELEASE, WAIT and HOLD. A list that's accepted has at least one container, and none twice.
-- Once its command line is accepted, `release` exits with 0 only if every container is released, and with 1 only if one isn't. Either way, standard output has taken the answer and nothing else.
-- `release` saves a file only with `--out-dir`, only for a released container whose name is allowed, and only at the path that's made from that folder and name. The file holds the very copy that was judged, and is saved before the answer is printed. That the path is spelled DIR/NAME.fcl is only tested.
-- With `--out-dir`, it exits with 0 or 1 only if, for every released container, it saved that copy at that path or read exactly those bytes there.
+- `release` exits with 0 only if every container is released, and with 1 only if one isn't. A list with no container, or with one twice, is never accepted.
+- The answer has a line for each container, in order, that begins with its name and the right one of RELEASE, WAIT and HOLD. Exit 0 or 1 means that the answer was printed. That each of its lines comes out unchanged, as one line, is only tested.
+- `release` saves only with `--out-dir`, before it prints, and only for a released container whose name is allowed. What it saves is the very copy that was judged.
+- With `--out-dir`, exit 0 or 1 means that every released container's copy was saved, or was already there byte for byte.
+
+That the file in those last two rules is DIR/NAME.fcl is only tested. They say nothing of the folder's other files: a trip that was saved earlier stays, even if its container is now held.
 
 **Pages and readings** (src/pages.stet, src/layout.stet, src/calibration.stet, src/rows.stet)
 - Each field and reading is read from the place that FORMAT.md gives it. A page is damaged exactly when FORMAT.md says so, whatever the other pages hold, and changing any one byte of an intact page damages it.
 - A trip's rows are all the rows of its intact blocks, each once, at its own time and in the file's order. A damaged page gives none.
 - A reading is corrected only with its own probe's latest calibration, and only if its block names that one and no replacement is recorded since.
-- A reading of 4095 is always warm. Rounding to hundredths never moves a temperature across a limit.
+- A reading above the probe's scale is always warm. Rounding to hundredths never moves a temperature across a limit.
 - Unpacking twelve-bit readings undoes packing them.
 
 **Trips** (src/trips.stet)
 - Each page belongs to exactly one trip, unless all are damaged. A new trip begins at each intact header and each change of number, and nowhere else. Its container and cargo are those of the header that opens it, or else unknown, and its time is that of its first intact page.
-- A trip is chosen exactly when it's the only one that matches.
+- A trip is chosen exactly when it's the only one that matches `--trip`, or without that, the only one in the file.
 - Extraction saves just the chosen trip's own bytes, where `--out` says. They read back as the same pages, damage included, and as one trip with the same number, container and cargo.
-- Once a logger's file has been read, extraction fails only if the trip is missing or in doubt, or can't be saved.
-- The program only reads files, and creates new files and folders. It never replaces or removes one.
+- Once a logger's file has been read, extraction fails only if no trip can be chosen, or it can't be saved.
+- The program only reads files, and creates new files and folders. It never asks to replace or remove one.
 
 **Restarts** (src/reasons.stet, src/report.stet)
-- Every restart has a section in the report, with a line for each of its reasons. At least one of them is a warm probe, an uncalibrated one or a gap over the limit.
-- The reasons include every fault of a required probe, every gap over the limit from one cold or warm row to the next, and every power cut, replaced required probe and damaged page between the two periods.
-- Every reason is true of the trip, with the right probe, count, times and peak.
+- Every restart between two cold periods has a section in the report, with a line for each of its reasons. At least one of them is a warm probe, an uncalibrated one or a gap over the limit.
+- The reasons leave out nothing between those periods: no required probe that was warm, silent, uncalibrated, not fitted or replaced, no power cut, no damaged page, and no gap over the limit from one cold or warm row to the next.
+- Every reason that's found is true of the trip, with the right probe, count, times and peak. That its line then prints those correctly is only tested.
 
 No file can crash the code that decodes, lists, checks, reports or extracts it, or that answers for a shipment, short of running out of memory.
 
 ## Where the proofs stop
-- They begin with the options and the shipment's list as parsed, and the bytes as read. They end where the system says that it has saved a file or taken the report.
+- They begin once the command line and the shipment's list have been parsed, and the files read. So they don't cover `--help`, which exits with 0, or a container or a limit that's misread.
+- They end where the system says that it has saved a file or taken the output. On some shared folders, saving could replace a file that another program creates at the same moment.
 - They're about what the intact pages say. Nobody can know whether a damaged block held a warm reading, so only `--max-gap` limits what one may hide.
-- They take the logger's numbering on trust, unless intact pages repeat a probe's calibration number. If it gives two neighboring trips one number, or a probe one calibration number twice, damage can still hide the change. If the second trip's header is damaged, and its calibrations have new numbers or are damaged too, the first container can pass on the second's readings.
+- They trust the logger's clock. A period that's dated in the future qualifies too.
+- They trust the logger not to give two trips in a row one number, or a probe one calibration number twice. If it does, damage can hide the change. For example, if the second trip's header is damaged, the first container can pass on the second's readings.
 
 ## What's only tested
+Besides what's marked above:
 - That the command line is parsed into the right trip and limits, and that doubtful ones are refused.
+- That a shipment's list is parsed into all of its containers, with the right loading times and schedules, and that a mistake is refused with its line.
+- What a refusal says on standard error.
 - The report's wording, including how it writes times and temperatures, and the order of its sections.
 - That the dates after `QUALIFIES` are those of the chosen period, and that the second line gives the limits.
-- What a refusal says on standard error.
 - The report's lines for each cold period, for what came before the first and after the last, and for how far short a trip fell.
 - That a power cut during a period is given as a reason for its end, unless the power came back first.
 - That an extracted trip gets the same report word for word, and is never left half written, and that an existing file is refused.
-- That a shipment's list is parsed into the right containers, loading times and schedules, and that a mistake is refused with its line.
-- In `release`'s answer: the wording after RELEASE, WAIT or HOLD, joining the lines, the totals, which reason a hold gives, whether an unreleased container waits, which period is due earliest, and who wins a tie.
+- In `release`'s answer: all that follows RELEASE, WAIT or HOLD, including the file, trip and dates. Also the totals, whether an unreleased container waits or is held, which period is due earliest, and who wins a tie.
 - With `--out-dir`: that the folder is made only for a trip to save, that an identical file is accepted, and that a crash leaves no part of a trip under its name. Also that if one trip can't be saved, its container is named, the others are saved and the whole answer is printed.
 - Writing pages, the samples and the listings.
 
