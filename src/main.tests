@@ -548,6 +548,33 @@ test "a list that can't be used gets no answer" with scenarios {
   })
 }
 
+const gap_too_long = "the gap must be shorter than the duration"
+
+test "a schedule whose duration and gap are swapped releases nothing" with scenarios {
+  with_tool(() => {
+    write_file("a.fcl", voyage(1, "TEST0000001", 0, [cold, cold, warm, warm, warm, warm]))
+    write_file(
+      "swapped.txt",
+      "schedule quick 1 1.11 1h 3h\ncontainer TEST0000001 quick 2027-01-02T00:00:00Z\n",
+    )
+    expect run_command("release swapped.txt a.fcl {each("", "--out-dir papers")}")
+      == refusal("line 1 of the list: {gap_too_long}")
+    expect not is_folder("papers")
+  })
+}
+
+test "nor does check pass two lone readings under a gap as long as the duration" with scenarios {
+  with_tool(() => {
+    second = trip_bytes(1, [(3, hourly([1], [cold]))])
+    write_file("lone.fcl", voyage(1, "TEST0000001", 0, [cold]) + second)
+    limits = "--probes 1 --max-temp 1.11 --duration 3h --max-gap {each("180m", "3h1s")}"
+    outcome = run_command("check lone.fcl {limits} {each("", "--out one.fcl")}")
+    expect (outcome.exit_code, outcome.stdout) == (2, "")
+    expect outcome.stderr.contains(gap_too_long)
+    expect read_file_bytes("one.fcl") is none
+  })
+}
+
 fn with_yard(scene: fn()) {
   with_tool(() => {
     list = """
