@@ -79,7 +79,7 @@ fn model_treatment(chart: Str, loaded: Int) -> (Str, Text) {
   if chart.replace("-", "").is_empty() { return ("HOLD", "no rows since loading") }
   for word in ["RELEASE", "WAIT"] {
     for end in 0..chart.size + 4 {
-      for (degrees, hours, allowed) in [(2, 4, "12 "), (1, 2, "1 ")] {
+      for (degrees, hours, allowed) in [(2, 4, "12 "), (1, 3, "1 ")] {
         last = if word == "WAIT" { chart.size - 1 } else { end }
         if last >= chart.size { continue }
         for first in 0..=min(last, end - hours) {
@@ -137,7 +137,7 @@ fn expect_the_models_line(legs: [Leg], hours: [Hour], loaded: Int) {
   })
 
   containers =
-    shipments.parse("schedule t 1 2 4h 2h\nschedule t 1 1 2h 2h\ncontainer A t {clock(loaded)}")
+    shipments.parse("schedule t 1 2 4h 2h\nschedule t 1 1 3h 2h\ncontainer A t {clock(loaded)}")
   decision = releases.decide(containers[0], files[0] + files[1] + files[2])
   expect line("A", decision) == model_line(trips, loaded)
 
@@ -149,9 +149,9 @@ test "any files get the model's line" (legs: Legs, hours: Hours, loaded: Few) {
   expect_the_models_line(legs, hours, loaded)
 }
 
-test "so does every five-hour trip" {
-  for code in 0..4.pow(5) {
-    hours = List.filled_by(5, at => Hour.all[1 + code / 4.pow(at) % 4])
+test "so does every six-hour trip" {
+  for code in 0..4.pow(6) {
+    hours = List.filled_by(6, at => Hour.all[1 + code / 4.pow(at) % 4])
     expect_the_models_line(
       [Leg { file: 0, start: 0, title: :own, shape: :whole }],
       [Hour.one] + hours,

@@ -14,7 +14,7 @@ pub data Limits {
   max_temperature: Celsius,
   duration: Duration,
   max_gap: Duration,  // From one cold row to the next.
-}
+} where 0s < max_gap < duration
 
 // An unbroken cold period, as the positions of its first and last rows.
 pub data Period { first: Size, last: Size } where first <= last
@@ -76,6 +76,12 @@ spec fn is_cold_again_in_time(rows: [Row], at: Int, last: Int, limits: Limits) -
 
 pub spec fn qualifies(rows: [Row], first: Int, last: Int, limits: Limits) -> Bool {
   is_unbroken(rows, first, last, limits) and rows[last].time - rows[first].time >= limits.duration
+}
+
+// Whatever the limits, a period never qualifies on its two ends alone.
+pub proof fn lone_readings_never_qualify(rows: [Row], first: Int, last: Int, limits: Limits) {
+  require qualifies(rows, first, last, limits)
+  claim any at in first + 1..last { is_cold(rows[at], limits) }
 }
 
 // Whether every stretch that qualifies lies either within this period or wholly after it.

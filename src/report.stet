@@ -10,7 +10,6 @@ import ./wording { span, timestamp, trip_title }
 pub fn lines(trip: Trip, evidence: Evidence, assessment: Assessment) -> List<Text> {
   proved require are_periods_of(assessment.periods, evidence.rows, evidence.limits)
   proved require is_orderly(evidence), has_fair_verdict(evidence, assessment)
-  proved require evidence.limits.duration >= 0s, evidence.limits.max_gap >= 0s
   spec found = assessment.periods
 
   // Each restart has its heading, and then a line for each of its reasons.
@@ -68,8 +67,6 @@ proof fn appending_keeps_a_restart(report: [Text], more: [Text], section: [Text]
 }
 
 fn requirement(limits: Limits) -> Text {
-  proved require limits.duration >= 0s, limits.max_gap >= 0s
-
   noun = if limits.probes.size == 1 { "probe" } else { "probes" }
   numbers = limits.probes.map(probe => "{probe}").join(", ")
   "required: {noun} {numbers} at or below {limits.max_temperature} C for {span(limits.duration)},"

@@ -11,7 +11,7 @@ const separators = ascii_set(" \t")
 const byte_order_mark = "\u{feff}"
 const sample_time = "2027-01-01T00:00:00Z"
 
-pub type Schedule = Limits where it.duration > 0s
+pub type Schedule = Limits
 
 // Any one of the schedules will do. They're its treatment's, in the list's order.
 pub data Container { name: Text, loaded: Moment, schedules: List<Schedule> }

@@ -1,8 +1,8 @@
 import ./calibration { Celsius, Value }
 import ./periods { Limits }
 
-const strict: Schedule = Limits { probes: [1], max_temperature: 1, duration: 2h, max_gap: 2h }
-const mild: Schedule = Limits { ..strict, max_temperature: 2, duration: 4h }
+const strict: Schedule = Limits { probes: [1], max_temperature: 1, duration: 3h, max_gap: 2h }
+const mild: Schedule = Limits { ..strict, max_temperature: 2, duration: 5h }
 
 // A chart has a symbol for each hour: a digit for its degrees, or ? for no signal.
 fn rows_of(chart: Str) -> List<Row> {
@@ -29,30 +29,30 @@ fn due(chart: Str, schedules: [Schedule]) -> (Schedule, Int, Int)? {
 }
 
 test "a period is completed at its first cold row that's late enough" {
-  expect completion("9111119", [strict]) == (strict, 1, 3)
-  expect completion("911?119", [strict]) == (strict, 1, 4)
-  expect completion("911?9", [strict]) == none
+  expect completion("91111119", [strict]) == (strict, 1, 4)
+  expect completion("9111?119", [strict]) == (strict, 1, 5)
+  expect completion("9111?9", [strict]) == none
 }
 
 test "the schedule that's completed earliest is named, and a tie goes to the first listed" {
-  expect completion("11111", [mild, strict]) == (strict, 0, 2)
-  expect completion("222111", [strict, mild]) == (mild, 0, 4)
-  expect completion("22111", [strict, mild]) == (strict, 2, 4)
-  expect completion("22111", [mild, strict]) == (mild, 0, 4)
+  expect completion("111111", [mild, strict]) == (strict, 0, 3)
+  expect completion("2221111", [strict, mild]) == (mild, 0, 5)
+  expect completion("221111", [strict, mild]) == (strict, 2, 5)
+  expect completion("221111", [mild, strict]) == (mild, 0, 5)
 }
 
 test "one schedule's temperature isn't joined to another's duration" {
-  expect completion("1121", [strict, mild]) == none
+  expect completion("11121", [strict, mild]) == none
 }
 
 test "the running period that's due earliest is named, and a tie goes to the first listed" {
-  expect due("1921", [mild, strict]) == (strict, 3, 5)
-  expect due("2221", [strict, mild]) == (mild, 0, 4)
-  expect due("221", [strict, mild]) == (strict, 2, 4)
-  expect due("221", [mild, strict]) == (mild, 0, 4)
+  expect due("1921", [mild, strict]) == (strict, 3, 6)
+  expect due("2221", [strict, mild]) == (mild, 0, 5)
+  expect due("221", [strict, mild]) == (strict, 2, 5)
+  expect due("221", [mild, strict]) == (mild, 0, 5)
 }
 
 test "nothing is running unless the last row is cold" {
   expect due(each("", "11?", "113"), [strict, mild]) == none
-  expect due("112", [strict, mild]) == (mild, 0, 4)
+  expect due("112", [strict, mild]) == (mild, 0, 5)
 }
