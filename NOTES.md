@@ -17,6 +17,7 @@
 10. Every listed container gets exactly one line from `release`, and the files' order never changes which are released, waiting or held.
 11. `release` saves a trip only for a released container, only in `--out-dir` and under that container's name, and it's the very copy that was judged.
 12. With `--out-dir`, an exit code of 0 or 1 means that every released container's trip is in that folder.
+13. Nothing qualifies or is released under a gap limit as long as the duration, or longer.
 
 ## Other rules
 - If several periods qualify, the verdict names the first, at its full length.

@@ -29,7 +29,7 @@ The last of those prints:
 
     DOES NOT QUALIFY: the longest cold period is 9d 23h, which is 4d 1h short
 
-A row of readings is *cold* if every required probe has a calibrated temperature at or below `--max-temp`, in degrees Celsius. `--max-gap` is the longest time allowed from one cold row to the next, so it has to be at least the logger's interval. A longer gap restarts the count, and so does one warm reading of a required probe, or one that `decode` shows as `uncalibrated`, whatever its value.
+A row of readings is *cold* if every required probe has a calibrated temperature at or below `--max-temp`, in degrees Celsius. `--max-gap` is the longest time allowed from one cold row to the next, so it has to be at least the logger's interval. It's refused unless it's shorter than `--duration`. A longer gap restarts the count, and so does one warm reading of a required probe, or one that `decode` shows as `uncalibrated`, whatever its value.
 
 `check` exits with 0 if the trip qualifies, and 1 if it doesn't. A trip with no intact header or a blank container gets no verdict, and `check` exits with 2. With `-h` or `--help` it checks nothing, and exits with 0. Every command exits with 2 if it can't use its options or files, and so do `check` and `release` if their output is lost. `trips` and `decode` exit with 101 if their output is lost, or quietly with 141 if its reader stops early.
 
@@ -52,7 +52,7 @@ FORMAT.md describes the logger's file. NOTES.md has the finer rules.
     DEMU0000009 HOLD: no trip found
     1 released, 1 waiting, 1 held
 
-A `schedule` gives a treatment's name, and then the probes, temperature, duration and gap, as `check` takes them. A `container` gives its name, treatment and loading time. Only its latest trip is judged, by the header's time, and only from loading on. Trips that tie are copies, of which the longest is used, and then the first given.
+A `schedule` gives a treatment's name, and then the probes, temperature, duration and gap, as `check` takes them. A gap that isn't shorter than its duration is a mistake, even if no container uses that schedule. A `container` gives its name, treatment and loading time. Only its latest trip is judged, by the header's time, and only from loading on. Trips that tie are copies, of which the longest is used, and then the first given.
 
 RELEASE names the period that was completed earliest. WAIT means that the trip's last row is cold, and names the period that's due earliest. Ties go to the schedule that's listed first. HOLD gives the first of these that applies:
 
@@ -76,7 +76,7 @@ You can use the same folder each morning. A file that already holds exactly that
 A trip can't be saved if its file differs, its container's name has anything but ASCII letters, digits, `-` and `_`, or the system refuses. `release` then names the container and says why on standard error, saves the others, prints the whole answer and exits with 2.
 
 ## What's proved
-A *qualifying period* begins and ends with cold rows, and lasts the required time. It has no gap over the limit, and no warm or uncalibrated reading of a required probe.
+A *qualifying period* begins and ends with cold rows, and lasts the required time. It has no gap over the limit, and no warm or uncalibrated reading of a required probe. The gap limit is always shorter than the required time, so two lone readings never qualify.
 
 **From the file to the verdict** (src/main.stet, src/verdicts.stet)
 - `check` exits with 0 only if the trip that you chose, in the file that you named, has a qualifying period under your limits. It exits with 1 only if that trip has none.

@@ -60,7 +60,7 @@ data CheckOptions {
   // the longest time allowed from one cold reading to the next, such as 2h
   max_gap: Span,
   out: cli.File?,  // also extract the trip into this new file, whether or not it qualifies
-}
+} where max_gap < duration, "the gap must be shorter than the duration"
 
 CheckOptions is cli.Cli { probes as "--probes LIST", max_temp as "--max-temp CELSIUS" }
 

@@ -131,6 +131,8 @@ test "each limit decides the verdict at its exact edge" with scenarios {
     expect check_with(2, "1,2,3", "3,1").exit_code == 0
     expect check_with(1, "14d", "15d23h").exit_code == 0
     expect check_with(1, "14d", "15d23h1s").exit_code == 1
+    expect check_with(1, "2h", "13d23h59m59s").exit_code == 0
+    expect check_with(1, "2h", "14d").exit_code == 2
     expect check_with(5, "2h", "13h").exit_code == 0
     expect check_with(5, "2h", "12h59m59s").exit_code == 1
   })

@@ -28,6 +28,7 @@ pub table Problem   | message: Str {
   bad_probes        | "expected different probes from 1 to 8, such as 1,2,3"
   bad_temperature   | "expected a temperature in whole hundredths, such as 1.11"
   bad_span          | "the duration and gap must be whole seconds, and at least 1s, such as 14d"
+  gap_too_long      | "the gap must be shorter than the duration"
   bad_time          | "expected a loading time such as {sample_time}"
   unknown_treatment | "no schedule has that treatment's name"
   listed_twice      | "that container is already listed"
@@ -83,18 +84,24 @@ fn parse_line(line: [u8]) -> Entry? {
   if line.get(line.skip(0, separators)) is none | some('#') { return none }
   text = line.utf8() else fail Problem.not_utf8
   match text.split_in(separators).filter(word => not word.is_empty()) {
-    ["schedule", treatment, probes, temperature, duration, gap] => :schedule(treatment, Limits {
-      probes: ProbeList.read(probes)?.probes else fail Problem.bad_probes,
-      max_temperature: Celsius.read(temperature) else fail Problem.bad_temperature,
-      duration: parse_span(duration) else fail Problem.bad_span,
-      max_gap: parse_span(gap) else fail Problem.bad_span,
-    })
+    ["schedule", treatment, probes, temperature, duration, gap] =>
+      :schedule(treatment, parse_schedule(probes, temperature, duration, gap))
     ["container", name, treatment, loaded] =>
       :container(name, treatment, parse_time(loaded) else fail Problem.bad_time)
     ["schedule", ..] => fail Problem.bad_schedule
     ["container", ..] => fail Problem.bad_container
     else => fail Problem.bad_keyword
   }
+}
+
+fn parse_schedule(probe_list: Str, temperature: Str, length: Str, gap: Str) -> Schedule {
+  probes = ProbeList.read(probe_list)?.probes else fail Problem.bad_probes
+  max_temperature = Celsius.read(temperature) else fail Problem.bad_temperature
+  duration = parse_span(length) else fail Problem.bad_span
+  max_gap = parse_span(gap) else fail Problem.bad_span
+  if max_gap >= duration { fail Problem.gap_too_long }
+
+  Limits { probes, max_temperature, duration, max_gap }
 }
 
 // time.parse alone would also take an offset, a fraction or a leap second.

@@ -40,6 +40,8 @@ test "a doubtful line is refused, with its number" {
     ("schedule quick 1 1.11 14 1h", :bad_span),
     ("schedule quick 1 1.11 1s1ns 1h", :bad_span),
     ("schedule unused 1 1.11 3h 1.5s", :bad_span),
+    ("schedule quick 1 1.11 2h 14d", :gap_too_long),
+    ("schedule unused 1 1.11 3h 180m", :gap_too_long),
     ("container B quick", :bad_container),
     ("container B quick 2027-01-01T00:00:00Z # late", :bad_container),
     ("container B quick 2027-01-01", :bad_time),
