@@ -628,6 +628,44 @@ test "only a container's latest trip in all the files is judged" with scenarios 
   })
 }
 
+test "a second logger's rows since loading hold the container, whatever they read" with scenarios {
+  with_tool(() => {
+    list = """
+      schedule quick 1 1.11 3h 2h59m59s
+      container TEST0000001 quick 2027-01-02T00:00:00Z
+      container TEST0000002 quick 2027-01-02T00:00:00Z
+      container TEST0000003 quick 2027-01-02T04:00:00Z
+      container TEST0000004 quick 2027-01-02T03:00:00Z
+
+      """
+    write_file("yard.txt", list)
+    write_file("a.fcl", concat([
+      voyage(1, "TEST0000001", 0, List.filled(6, warm)),
+      voyage(2, "TEST0000002", 0, List.filled(2, warm)),
+      voyage(3, "TEST0000003", 0, List.filled(4, warm)),
+      voyage(4, "TEST0000004", 0, List.filled(4, cold)),
+    ]))
+
+    write_file("b.fcl", concat([
+      voyage(5, "TEST0000001", 1, List.filled(5, cold)),
+      voyage(6, "TEST0000002", 1, List.filled(5, cold)),
+      voyage(7, "TEST0000003", 1, List.filled(7, cold)),
+      voyage(8, "TEST0000004", 1, List.filled(4, cold)),
+    ]))
+
+    stdout = """
+      TEST0000001 HOLD: b.fcl trip 5, another trip overlaps
+      TEST0000002 RELEASE: b.fcl trip 6, 1.11 C for 3h, cold from 2027-01-02T01:00:00Z, completed 2027-01-02T04:00:00Z
+      TEST0000003 RELEASE: b.fcl trip 7, 1.11 C for 3h, cold from 2027-01-02T04:00:00Z, completed 2027-01-02T07:00:00Z
+      TEST0000004 HOLD: b.fcl trip 8, another trip overlaps
+      2 released, 0 waiting, 2 held
+
+      """
+    expect run_command("release yard.txt {each("a.fcl b.fcl", "b.fcl a.fcl")}")
+      == CommandResult { exit_code: 1, stdout }
+  })
+}
+
 test "one file that can't be read stops the whole shipment" with scenarios {
   with_yard(() => {
     expect run_command("release yard.txt b.fcl missing.fcl")
