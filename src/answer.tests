@@ -38,9 +38,10 @@ table Hour | reading: Reading | symbol: Str {
 }
 
 type Few = Int where 0 <= it <= 2
+type Start = Int where 0 <= it <= 12, it <= 2 or it == 12  // Most earlier trips are over by 12.
 type Title = own | other | blank | lost
 type Shape = whole | cut(Few) | then_warm | repeated_calibration
-data Leg { file: Few, start: Few, title: Title, shape: Shape }
+data Leg { file: Few, start: Start, title: Title, shape: Shape }
 data ModelTrip { leg: Leg, number: u16, chart: Text, bytes: List<u8> }
 type Legs = List<Leg> where it.size <= 4
 type Hours = List<Hour> where it.size <= 12
@@ -72,7 +73,9 @@ fn model_trip(leg: Leg, hours: [Hour], place: Int) -> ModelTrip {
   ModelTrip { leg, number, chart, bytes }
 }
 
-fn clock(hour: Int) -> Text { "2027-01-02T{hour.zero_pad(2)}:00:00Z" }
+fn ModelTrip.has_row_from(self, hour: Int) -> Bool { @chart.size > max(hour, @leg.start) }
+
+fn clock(hour: Int) -> Text { "2027-01-0{2 + hour / 24}T{(hour % 24).zero_pad(2)}:00:00Z" }
 
 // The chart begins at the hour of loading.
 fn model_treatment(chart: Str, loaded: Int) -> (Str, Text) {
@@ -112,12 +115,15 @@ fn model_line(trips: [ModelTrip], loaded: Int) -> Text {
 
   copies.sort_by(trip => -trip.bytes.size)
   used = copies[0]
+  earlier = trips.filter(trip => trip.leg.title == :own and trip.leg.start < latest)
   (word, rest): (Str, Text) = if copies.any(trip => used.bytes[..trip.bytes.size] != trip.bytes) {
     ("HOLD", "another copy differs")
   } else if is_followed {
     ("HOLD", "followed by an unnamed trip")
   } else if used.leg.shape == :repeated_calibration {
     ("HOLD", "can't be trusted")
+  } else if earlier.any(trip => trip.has_row_from(max(latest + 1, loaded))) {
+    ("HOLD", "another trip overlaps")
   } else {
     model_treatment(used.chart[min(loaded, used.chart.size)..], loaded)
   }

@@ -3,6 +3,7 @@ must not panic
 
 import ./trips { Trip }
 import ./pages
+import ./rows { Row }
 
 // One trip, as one file holds it. Its bytes are shared, so a decision keeps them without a copy.
 pub data Recording { file_name: Text, trip: Trip, bytes: Frozen<List<u8>>, precedes_unnamed: Bool }
@@ -51,3 +52,5 @@ pub spec fn is_latest(recording: Recording, given: [Recording], container: Str) 
 pub spec fn is_of(recording: Recording, container: Str) -> Bool {
   recording.trip.header is some(header) and header.container == container
 }
+
+pub spec fn rows_of(trip: [u8]) -> [Row] { rows.calibrate(pages.decode_file(trip)) }

@@ -2,8 +2,8 @@
 must not panic
 
 import ./pages { Page }
-import ./recordings { Recording, is_latest, is_of }
-import ./rows
+import ./recordings { Recording, is_latest, is_of, rows_of }
+import ./rows { Row }
 import ./shipments { Container }
 import ./treatments { Completion, Count, is_shown_by }
 import ./periods { Limits, is_in_order, qualifies }
@@ -88,9 +88,26 @@ pub proof fn release_needs_its_own_cold_period(container: Container, given: [Rec
       and any used in given {
         is_latest(used, given, container.name)
           and decision.bytes.value == used.bytes.value
-          and is_shown_by(done, rows.calibrate(pages.decode_file(used.bytes.value)))
+          and is_shown_by(done, rows_of(used.bytes.value))
       }
   }
+}
+
+// No logger is ignored. Unless the container is held, whatever was read in it since loading, and
+// after its latest trip began, is in a copy of the trip that was judged.
+pub proof fn no_logger_is_ignored(
+  container: Container,
+  given: [Recording],
+  latest: Recording,
+  other: Recording,
+  row: Row,
+) {
+  require is_latest(latest, given, container.name)
+  require given.has(other), is_of(other, container.name), rows_of(other.bytes.value).has(row)
+  require row.time > latest.trip.began, row.time >= container.loaded
+  claim decide(container, given) is some(decision)
+    and (decision.standing is :held(_)
+      or (other.trip.began == latest.trip.began and decision.bytes.starts_with(other.bytes.value)))
 }
 
 // It makes no difference in what order the files are given, or how often.
