@@ -18,6 +18,7 @@
 11. `release` saves a trip only for a released container, only in `--out-dir` and under that container's name, and it's the very copy that was judged.
 12. With `--out-dir`, an exit code of 0 or 1 means that every released container's trip is in that folder.
 13. Nothing qualifies or is released under a gap limit as long as the duration, or longer.
+14. No container is released or waiting if a trip of its own that began earlier has an intact row that's later than the latest trip's header, and not before loading.
 
 ## Other rules
 - If several periods qualify, the verdict names the first, at its full length.

@@ -3,10 +3,17 @@ must not panic
 
 import ./trips { Trip }
 import ./pages
-import ./rows { Row }
+import ./rows
 
 // One trip, as one file holds it. Its bytes are shared, so a decision keeps them without a copy.
-pub data Recording { file_name: Text, trip: Trip, bytes: Frozen<List<u8>>, precedes_unnamed: Bool }
+pub type Recording {
+  pub readonly file_name: Text,
+  pub readonly trip: Trip,
+  pub readonly bytes: Frozen<List<u8>>,
+  pub readonly latest_row: Moment?,
+  pub readonly precedes_unnamed: Bool,
+}
+  claim @latest_row == rows.latest_time(pages.decode_file(@bytes.value))
 
 pub fn in_file(file_name: Str, file: [u8]) -> List<Recording> {
   spec expected = trips.split(pages.decode_file(file))
@@ -17,29 +24,57 @@ pub fn in_file(file_name: Str, file: [u8]) -> List<Recording> {
       and recording.precedes_unnamed == (at + 1 < expected.size and not expected[at + 1].is_named())
   }
 
-  found = trips.split(pages.decode_file(file))
-  List.filled_by(found.size, at => Recording {
-    file_name,
-    trip: found[at],
-    bytes: Frozen.of(copy found[at].bytes_in(file)),
-    precedes_unnamed: found.get(at + 1) is some(next) and not next.is_named(),
-  })
+  decoded = pages.decode_file(file)
+  found = trips.split(decoded)
+  var recordings = List<Recording>()
+  for at, trip in found {
+    proof trips.extraction_keeps_the_pages(trip, file)
+    recordings.push(Recording {
+      file_name,
+      trip,
+      bytes: Frozen.of(copy trip.bytes_in(file)),
+      latest_row: rows.latest_time(trip.pages_in(decoded)),
+      precedes_unnamed: found.get(at + 1) is some(next) and not next.is_named(),
+    })
+  }
+
+  recordings
+}
+
+pub fn of_container(given: [Recording], container: Str) -> List<Recording> {
+  claim every recording in result { given.has(recording) and is_of(recording, container) }
+  claim every recording in given {
+    if is_of(recording, container) { result.has(recording) }
+  }
+
+  given.filter(recording => recording.trip.header is some(header) and header.container == container)
 }
 
 // The copies stay in the order that they were given.
-pub fn latest_copies(given: [Recording], container: Str) -> List<Recording> {
-  claim every recording in result { is_latest(recording, given, container) }
-  claim every recording in given {
-    if is_latest(recording, given, container) { result.has(recording) }
+pub fn latest_copies(own: [Recording]) -> List<Recording> {
+  claim every recording in result { own.has(recording) and began_last(recording, own) }
+  claim every recording in own {
+    if began_last(recording, own) { result.has(recording) }
   }
 
-  claim result.is_empty() == every recording in given { not is_of(recording, container) }
+  claim result.is_empty() == own.is_empty()
 
-  own = given.filter(
-    recording => recording.trip.header is some(header) and header.container == container
-  )
   latest = own.max_by(recording => recording.trip.began) else return []
   own.filter(recording => recording.trip.began == latest.trip.began)
+}
+
+spec fn began_last(recording: Recording, own: [Recording]) -> Bool {
+  every other in own { other.trip.began <= recording.trip.began }
+}
+
+// Whether this trip began before that one, but was still recording after it began, and once loaded.
+pub fn Recording.overlaps(self, later: Recording, loaded: Moment) -> Bool {
+  claim result
+    == (@trip.began < later.trip.began and any time: Moment {
+      @has_row_at(time) and time > later.trip.began and time >= loaded
+    })
+
+  @latest_row is some(time) and @trip.began < later.trip.began < time and time >= loaded
 }
 
 // Whether this is the container's own trip, and none of its others began later.
@@ -53,4 +88,6 @@ pub spec fn is_of(recording: Recording, container: Str) -> Bool {
   recording.trip.header is some(header) and header.container == container
 }
 
-pub spec fn rows_of(trip: [u8]) -> [Row] { rows.calibrate(pages.decode_file(trip)) }
+pub spec fn Recording.has_row_at(self, time: Moment) -> Bool {
+  rows.has_row_at(pages.decode_file(@bytes.value), time)
+}

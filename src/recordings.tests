@@ -11,7 +11,7 @@ fn event(trip: u16, unix_seconds: u32) -> List<u8> {
 }
 
 fn latest_numbers(file: [u8], container: Str) -> List<u16> {
-  latest_copies(in_file("a", file), container).map(recording => recording.trip.number)
+  latest_copies(of_container(in_file("a", file), container)).map(recording => recording.trip.number)
 }
 
 test "the latest trip goes by its header's time, and not by its number, place or last page" {

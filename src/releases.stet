@@ -2,8 +2,8 @@
 must not panic
 
 import ./pages { Page }
-import ./recordings { Recording, is_latest, is_of, rows_of }
-import ./rows { Row }
+import ./recordings { Recording, is_latest, is_of }
+import ./rows
 import ./shipments { Container }
 import ./treatments { Completion, Count, is_shown_by }
 import ./periods { Limits, is_in_order, qualifies }
@@ -12,6 +12,7 @@ pub table Hold        | description: Str {
   copy_differs        | "another copy differs"
   followed_by_unnamed | "followed by an unnamed trip"
   untrusted           | "can't be trusted"
+  overlapped          | "another trip overlaps"
   no_rows             | "no rows since loading"
   not_cold            | "no schedule is met or running"
 }
@@ -40,7 +41,7 @@ pub fn decide(container: Container, given: [Recording]) -> Decision? {
         and decision.file_name == used.file_name
         and decision.trip == used.trip.number
         and decision.bytes.value == used.bytes.value
-        and if is_beyond_doubt(used, given, container.name) {
+        and if is_beyond_doubt(used, given, container) {
           decision.standing == judge(pages.decode_file(used.bytes.value), container)
         } else {
           decision.standing is :held(_)
@@ -48,14 +49,20 @@ pub fn decide(container: Container, given: [Recording]) -> Decision? {
     }
   }
 
-  copies = recordings.latest_copies(given, container.name)
+  own = recordings.of_container(given, container.name)
+  copies = recordings.latest_copies(own)
   longest = try copies.max_by(recording => recording.bytes.size)
+  by_itself = judge(pages.decode_file(longest.bytes.value), container)
   standing: Standing = if copies.any(other => not longest.bytes.starts_with(other.bytes.value)) {
     :held(:copy_differs)
   } else if copies.any(other => other.precedes_unnamed) {
     :held(:followed_by_unnamed)
+  } else if by_itself is :held(:untrusted) {
+    :held(:untrusted)
+  } else if own.any(other => other.overlaps(longest, container.loaded)) {
+    :held(:overlapped)
   } else {
-    judge(pages.decode_file(longest.bytes.value), container)
+    by_itself
   }
 
   Decision {
@@ -72,11 +79,11 @@ spec fn is_longest_copy(used: Recording, given: [Recording], container: Str) -> 
   }
 }
 
-spec fn is_beyond_doubt(used: Recording, given: [Recording], container: Str) -> Bool {
+spec fn is_beyond_doubt(used: Recording, given: [Recording], container: Container) -> Bool {
   every other in given {
-    if is_latest(other, given, container) {
+    (if is_latest(other, given, container.name) {
       used.bytes.starts_with(other.bytes.value) and not other.precedes_unnamed
-    }
+    }) and not (is_of(other, container.name) and other.overlaps(used, container.loaded))
   }
 }
 
@@ -88,7 +95,7 @@ pub proof fn release_needs_its_own_cold_period(container: Container, given: [Rec
       and any used in given {
         is_latest(used, given, container.name)
           and decision.bytes.value == used.bytes.value
-          and is_shown_by(done, rows_of(used.bytes.value))
+          and is_shown_by(done, rows.calibrate(pages.decode_file(used.bytes.value)))
       }
   }
 }
@@ -100,11 +107,11 @@ pub proof fn no_logger_is_ignored(
   given: [Recording],
   latest: Recording,
   other: Recording,
-  row: Row,
+  time: Moment,
 ) {
   require is_latest(latest, given, container.name)
-  require given.has(other), is_of(other, container.name), rows_of(other.bytes.value).has(row)
-  require row.time > latest.trip.began, row.time >= container.loaded
+  require given.has(other), is_of(other, container.name), other.has_row_at(time)
+  require time > latest.trip.began, time >= container.loaded
   claim decide(container, given) is some(decision)
     and (decision.standing is :held(_)
       or (other.trip.began == latest.trip.began and decision.bytes.starts_with(other.bytes.value)))

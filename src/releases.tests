@@ -29,9 +29,20 @@ test "rows count from the loading time on, with their earlier calibration" {
 }
 
 test "neither an earlier trip nor another container's is judged" {
-  expect outcome([passing(), voyage(1, "A", 1, [warm])]) == ("1", :held(:not_cold))
+  expect outcome([passing(), voyage(1, "A", 4, [warm])]) == ("1", :held(:not_cold))
   expect outcome([passing() + voyage(1, "A", 9, [cold])]) == ("0", waiting(9))
   expect outcome([voyage(1, "B", 0, [cold, cold, cold, cold])]) == none
+}
+
+test "an earlier trip overlaps by any intact row, in any copy, and by nothing else" {
+  expect outcome([passing(), voyage(1, "A", 1, [warm])]) == ("1", :held(:overlapped))
+
+  earlier = voyage(2, "A", -9, [cold])
+  out_of_order = earlier + trip_bytes(2, [(1, hourly([0], [0])), (-8, hourly([1], [cold]))])
+  expect outcome([passing(), earlier, out_of_order]) == ("0", :held(:overlapped))
+
+  no_row = earlier + trip_bytes(2, [(1, :power_cut), (2, hourly([1], [warm]))])[..255]
+  expect outcome([passing(), no_row, voyage(3, "B", -1, [warm, warm, warm])]) == ("0", released(0))
 }
 
 test "the longest copy is used, and then the first given" {
@@ -63,7 +74,13 @@ test "a trip can't be trusted even if its fault came before loading" {
 }
 
 test "the first reason to hold a container is the one that's given" {
-  file = passing() + trip_bytes(1, [(4, calibrated(1, 1))]) + voyage(2, "", 9, [warm])
-  expect outcome([file]) == ("0", :held(:followed_by_unnamed))
-  expect outcome([file, voyage(1, "A", 0, [warm])]) == ("0", :held(:copy_differs))
+  untrusted = passing() + trip_bytes(1, [(4, calibrated(1, 1))])
+  followed = untrusted + voyage(2, "", 9, [warm])
+  others = voyage(3, "A", -1, List.filled(9, cold))
+  loaded = time_at(5)
+  expect outcome([followed, others, voyage(1, "A", 0, [warm])], loaded)
+    == ("0", :held(:copy_differs))
+  expect outcome([followed, others], loaded) == ("0", :held(:followed_by_unnamed))
+  expect outcome([untrusted, others], loaded) == ("0", :held(:untrusted))
+  expect outcome([passing(), others], loaded) == ("0", :held(:overlapped))
 }

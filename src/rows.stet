@@ -64,6 +64,31 @@ fn row_values(block: Block, index: Size, current: [Calibration?; max_probes]) ->
   })
 }
 
+// The time of the latest row, which isn't the last one if they're out of order.
+pub fn latest_time(trip: [Page]) -> Moment? {
+  claim if result is some(latest) { has_row_at(trip, latest) }
+  claim every time: Moment {
+    if has_row_at(trip, time) { result is some(latest) and time <= latest }
+  }
+
+  trip.filter_map(page => last_time(page)).max()
+}
+
+// The time of the page's last row, if it has any.
+fn last_time(page: Page) -> Moment? {
+  :intact(record) = page else return none
+  :block(block) = record.body else return none
+  record.time() + block.interval() * (block.row_count() - 1)
+}
+
+pub spec fn has_row_at(trip: [Page], time: Moment) -> Bool {
+  any page in trip {
+    page is :intact(record) and record.body is :block(block) and any index in 0..rows_in(page) {
+      time.micros() == (record.unix_seconds + index * block.interval_seconds) * 1_000_000
+    }
+  }
+}
+
 spec fn rows_in(page: Page) -> Int {
   if page is :intact(record) and record.body is :block(block) {
     block.readings.size / block.probe_count
