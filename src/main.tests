@@ -666,6 +666,38 @@ test "a second logger's rows since loading hold the container, whatever they rea
   })
 }
 
+test "a later unnamed trip in any file holds the container" with scenarios {
+  with_tool(() => {
+    list = """
+      schedule quick 1 1.11 3h 1h
+      container TEST0000001 quick 2027-01-02T00:00:00Z
+      container TEST0000002 quick 2027-01-02T00:00:00Z
+      container TEST0000003 quick 2027-01-02T00:00:00Z
+
+      """
+    write_file("yard.txt", list)
+    write_file("a.fcl", concat([
+      voyage(1, "TEST0000001", 0, List.filled(4, cold)),
+      voyage(2, "TEST0000002", 0, List.filled(5, cold)),
+      voyage(3, "TEST0000003", 16, List.filled(4, cold)),
+    ]))
+
+    write_file("b.fcl", damaged_page + voyage(4, "TEST0000001", 4, List.filled(4, warm))[128..])
+    write_file("c.fcl", voyage(5, " ", 19, List.filled(4, warm)))
+    stdout = """
+      TEST0000001 HOLD: a.fcl trip 1, b.fcl has a later unnamed trip
+      TEST0000002 HOLD: a.fcl trip 2, c.fcl has a later unnamed trip
+      TEST0000003 RELEASE: a.fcl trip 3, 1.11 C for 3h, cold from 2027-01-02T16:00:00Z, completed 2027-01-02T19:00:00Z
+      1 released, 0 waiting, 2 held
+
+      """
+    expect run_command("release yard.txt a.fcl b.fcl c.fcl")
+      == CommandResult { exit_code: 1, stdout }
+    expect run_command("release yard.txt c.fcl b.fcl a.fcl")
+      == CommandResult { exit_code: 1, stdout: stdout.replace("b.fcl", "c.fcl") }
+  })
+}
+
 test "one file that can't be read stops the whole shipment" with scenarios {
   with_yard(() => {
     expect run_command("release yard.txt b.fcl missing.fcl")
