@@ -116,6 +116,7 @@ fn model_line(trips: [ModelTrip], loaded: Int) -> Text {
   copies.sort_by(trip => -trip.bytes.size)
   used = copies[0]
   earlier = trips.filter(trip => trip.leg.title == :own and trip.leg.start < latest)
+  unnamed = trips.filter(trip => trip.leg.title is :blank | :lost and trip.leg.start > latest)
   (word, rest): (Str, Text) = if copies.any(trip => used.bytes[..trip.bytes.size] != trip.bytes) {
     ("HOLD", "another copy differs")
   } else if is_followed {
@@ -124,6 +125,8 @@ fn model_line(trips: [ModelTrip], loaded: Int) -> Text {
     ("HOLD", "can't be trusted")
   } else if earlier.any(trip => trip.has_row_from(max(latest + 1, loaded))) {
     ("HOLD", "another trip overlaps")
+  } else if unnamed.first_where(trip => not used.has_row_from(trip.leg.start)) is some(later) {
+    ("HOLD", "{later.leg.file} has a later unnamed trip")
   } else {
     model_treatment(used.chart[min(loaded, used.chart.size)..], loaded)
   }

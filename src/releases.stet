@@ -117,6 +117,25 @@ pub proof fn no_logger_is_ignored(
       or (other.trip.began == latest.trip.began and decision.bytes.starts_with(other.bytes.value)))
 }
 
+// A lost name can't pass off a past voyage as the latest. Unless the container is held, each
+// unnamed trip, wherever it is, had begun by the time of the judged copy's header or one of its
+// rows.
+pub proof fn no_unnamed_trip_is_later(
+  container: Container,
+  given: [Recording],
+  unnamed: Recording,
+) {
+  require given.has(unnamed), not unnamed.trip.is_named()
+  claim if decide(container, given) is some(decision) and decision.standing is not :held(_) {
+    any used in given {
+      is_latest(used, given, container.name)
+        and decision.bytes.value == used.bytes.value
+        and (unnamed.trip.began <= used.trip.began
+          or any time: Moment { used.has_row_at(time) and unnamed.trip.began <= time })
+    }
+  }
+}
+
 // It makes no difference in what order the files are given, or how often.
 pub proof fn order_is_irrelevant(container: Container, given: [Recording], reordered: [Recording]) {
   require every recording in given { reordered.has(recording) }
