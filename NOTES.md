@@ -19,6 +19,7 @@
 12. With `--out-dir`, an exit code of 0 or 1 means that every released container's trip is in that folder.
 13. Nothing qualifies or is released under a gap limit as long as the duration, or longer.
 14. No container is released or waiting if a trip of its own that began earlier has an intact row that's later than the latest trip's header, and not before loading.
+15. Nor is one if, in any file, an unnamed trip's first intact page is later than the judged copy's header and all its intact rows.
 
 ## Other rules
 - If several periods qualify, the verdict names the first, at its full length.

@@ -58,9 +58,10 @@ RELEASE names the period that was completed earliest. WAIT means that the trip's
 
 - `no trip found`
 - `another copy differs`: the longest copy doesn't begin with all of another's bytes.
-- `followed by an unnamed trip`: the trip after some copy has no intact header or a blank container, so it might be the newer one.
+- `followed by an unnamed trip`: the trip after some copy is *unnamed*, with no intact header or a blank container, so it might be the newer one.
 - `can't be trusted`: `check` would refuse its row order or calibration numbers, even those before loading.
 - `another trip overlaps`: one of its trips that began earlier, as on a second logger, has an intact row that's later than this trip's header and not before loading, whatever it reads.
+- `FILE has a later unnamed trip`: an unnamed trip's first intact page is dated later than the judged copy's header and all its intact rows. FILE is the first such file that you gave. This doesn't catch an unnamed trip that begins sooner, even if it's really this container's, and warm.
 - `no rows since loading`
 - `no schedule is met or running`
 
@@ -89,9 +90,9 @@ A *qualifying period* begins and ends with cold rows, and lasts the required tim
 
 **Releasing a shipment** (src/main.stet, src/recordings.stet, src/releases.stet, src/treatments.stet, src/answer.stet)
 
-A container's *latest trip* is the one with the latest intact header that names it, in any of the files that you gave. A newer trip whose header is damaged is missed, unless it shows as an unnamed trip directly after that one, in the same file.
+A container's *latest trip* is the one with the latest intact header that names it, in any of the files that you gave. A newer trip whose header is damaged is missed, unless it shows as an unnamed trip that's directly after that one in the same file, or that begins later than its header and all its intact rows.
 - A container is released only if its latest trip has a period, wholly since loading, that qualifies under a single one of its schedules. The period that's chosen is the one completed earliest.
-- It's always held if a copy of that trip differs, an unnamed trip directly follows a copy, another of its trips overlaps, or `check` would refuse its row order or calibration numbers. Otherwise such a period always releases it.
+- It's always held if a copy of that trip differs, an unnamed trip directly follows a copy or is later than the judged one, another of its trips overlaps, or `check` would refuse its row order or calibration numbers. Otherwise such a period always releases it.
 - The order of the files never changes which containers are released, waiting or held.
 - `release` exits with 0 only if every container is released, and with 1 only if one isn't. A list with no container, or with one twice, is never accepted.
 - The answer has a line for each container, in order, that begins with its name and the right one of RELEASE, WAIT and HOLD. Exit 0 or 1 means that the answer was printed. That each of its lines comes out unchanged, as one line, is only tested.

@@ -2,7 +2,7 @@
 must not panic
 
 import time
-import ./releases { Decision }
+import ./releases { Decision, Hold }
 import ./shipments { Container }
 import ./treatments { Count }
 import ./wording { span, timestamp }
@@ -33,8 +33,18 @@ fn line(name: Str, decision: Decision?) -> Text {
     :released(done) =>
       "{name} RELEASE: {source}, {describe(done.count)}, completed {timestamp(done.time)}"
     :waiting(count) => "{name} WAIT: {source}, {describe(count)}, due {due_time(count)}"
-    :held(hold) => "{name} HOLD: {source}, {hold.description}"
+    :held(hold) => "{name} HOLD: {source}, {reason(hold)}"
   }
+}
+
+table reason(hold: Hold) -> Text {
+  :copy_differs             => "another copy differs"
+  :followed_by_unnamed      => "followed by an unnamed trip"
+  :untrusted                => "can't be trusted"
+  :overlapped               => "another trip overlaps"
+  :later_unnamed(file_name) => "{on_one_line(file_name)} has a later unnamed trip"
+  :no_rows                  => "no rows since loading"
+  :not_cold                 => "no schedule is met or running"
 }
 
 fn on_one_line(file_name: Str) -> Text { file_name.replace("\n", `\n`) }

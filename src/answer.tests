@@ -24,6 +24,8 @@ test "a file's name can't give a container a second line" {
   }
 
   expect line("A", decision) == `A HOLD: x\nA RELEASE: y trip 1000, no rows since loading`
+  expect line("A", Decision { ..decision, standing: :held(:later_unnamed("z\nB")) })
+    == `A HOLD: x\nA RELEASE: y trip 1000, z\nB has a later unnamed trip`
 }
 
 // A plain model of the whole answer. It knows what each generated trip holds, and decodes nothing.

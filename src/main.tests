@@ -615,11 +615,11 @@ test "only a container's latest trip in all the files is judged" with scenarios 
   with_yard(() => {
     stdout = """
       TEST0000001 HOLD: a.fcl trip 2, no schedule is met or running
-      TEST0000002 RELEASE: b.fcl trip 3, 1.11 C for 3h, cold from 2027-01-02T00:00:00Z, completed 2027-01-02T03:00:00Z
+      TEST0000002 HOLD: b.fcl trip 3, b.fcl has a later unnamed trip
       TEST0000003 HOLD: a.fcl trip 4, another copy differs
       TEST0000004 HOLD: b.fcl trip 5, followed by an unnamed trip
       TEST0000005 HOLD: a.fcl trip 7, can't be trusted
-      1 released, 0 waiting, 4 held
+      0 released, 0 waiting, 5 held
 
       """
     expect run_command("release yard.txt a.fcl b.fcl") == CommandResult { exit_code: 1, stdout }

@@ -77,6 +77,18 @@ pub fn Recording.overlaps(self, later: Recording, loaded: Moment) -> Bool {
   @latest_row is some(time) and @trip.began < later.trip.began < time and time >= loaded
 }
 
+// Whether this trip could be anyone's, and began after that one's header and all its rows.
+pub fn Recording.is_unnamed_after(self, earlier: Recording) -> Bool {
+  claim result
+    == (not @trip.is_named() and every time: Moment {
+      if time == earlier.trip.began or earlier.has_row_at(time) { time < @trip.began }
+    })
+
+  @trip.began > earlier.trip.began
+    and not (earlier.latest_row is some(time) and time >= @trip.began)
+    and not @trip.is_named()
+}
+
 // Whether this is the container's own trip, and none of its others began later.
 pub spec fn is_latest(recording: Recording, given: [Recording], container: Str) -> Bool {
   given.has(recording) and is_of(recording, container) and every other in given {

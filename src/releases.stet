@@ -8,14 +8,14 @@ import ./shipments { Container }
 import ./treatments { Completion, Count, is_shown_by }
 import ./periods { Limits, is_in_order, qualifies }
 
-pub table Hold        | description: Str {
-  copy_differs        | "another copy differs"
-  followed_by_unnamed | "followed by an unnamed trip"
-  untrusted           | "can't be trusted"
-  overlapped          | "another trip overlaps"
-  no_rows             | "no rows since loading"
-  not_cold            | "no schedule is met or running"
-}
+pub type Hold =
+  | copy_differs
+  | followed_by_unnamed
+  | untrusted
+  | overlapped
+  | later_unnamed(file_name: Text)
+  | no_rows
+  | not_cold
 
 pub type Standing = released(Completion) | waiting(Count) | held(Hold)
 
@@ -61,6 +61,8 @@ pub fn decide(container: Container, given: [Recording]) -> Decision? {
     :held(:untrusted)
   } else if own.any(other => other.overlaps(longest, container.loaded)) {
     :held(:overlapped)
+  } else if given.first_where(other => other.is_unnamed_after(longest)) is some(unnamed) {
+    :held(:later_unnamed(unnamed.file_name))
   } else {
     by_itself
   }
@@ -81,9 +83,12 @@ spec fn is_longest_copy(used: Recording, given: [Recording], container: Str) -> 
 
 spec fn is_beyond_doubt(used: Recording, given: [Recording], container: Container) -> Bool {
   every other in given {
-    (if is_latest(other, given, container.name) {
+    if is_latest(other, given, container.name) {
       used.bytes.starts_with(other.bytes.value) and not other.precedes_unnamed
-    }) and not (is_of(other, container.name) and other.overlaps(used, container.loaded))
+    } else {
+      not (is_of(other, container.name) and other.overlaps(used, container.loaded))
+        and not other.is_unnamed_after(used)
+    }
   }
 }
 

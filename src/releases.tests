@@ -62,9 +62,21 @@ test "a copy differs even if it's only by damage" {
 }
 
 test "an unnamed trip after a shorter copy holds the container too" {
-  unnamed = voyage(2, " ", 9, [warm])
+  unnamed = voyage(2, " ", 4, [warm])
   expect outcome([passing()[..256] + unnamed, passing()]) == ("1", :held(:followed_by_unnamed))
   expect outcome([voyage(1, "A", -9, [cold]) + unnamed, passing(), unnamed]) == ("1", released(0))
+}
+
+test "an unnamed trip is later only if it begins after the header and every intact row" {
+  held: Standing = :held(:later_unnamed("1"))
+  then_no_row = passing() + trip_bytes(1, [(6, :power_cut), (7, hourly([1], [cold]))])[..255]
+  expect outcome([then_no_row, voyage(2, "", 4, [warm, warm])]) == ("0", released(0))
+  expect outcome([then_no_row, voyage(2, "", 5, [cold])]) == ("0", held)
+  expect outcome([voyage(1, "A", 0, [cold]), trip_bytes(2, [(1, :power_cut)])]) == ("0", held)
+
+  late_header = voyage(1, "A", 6, [cold])[..128] + passing()[128..]
+  expect outcome([late_header, voyage(2, "", 6, [warm])]) == ("0", released(0))
+  expect outcome([late_header, voyage(2, "", 7, [warm])]) == ("0", held)
 }
 
 test "a trip can't be trusted even if its fault came before loading" {
@@ -76,11 +88,13 @@ test "a trip can't be trusted even if its fault came before loading" {
 test "the first reason to hold a container is the one that's given" {
   untrusted = passing() + trip_bytes(1, [(4, calibrated(1, 1))])
   followed = untrusted + voyage(2, "", 9, [warm])
-  others = voyage(3, "A", -1, List.filled(9, cold))
+  unnamed = voyage(4, "", 9, [warm])
+  others = unnamed + voyage(3, "A", -1, List.filled(9, cold))
   loaded = time_at(5)
   expect outcome([followed, others, voyage(1, "A", 0, [warm])], loaded)
     == ("0", :held(:copy_differs))
   expect outcome([followed, others], loaded) == ("0", :held(:followed_by_unnamed))
   expect outcome([untrusted, others], loaded) == ("0", :held(:untrusted))
   expect outcome([passing(), others], loaded) == ("0", :held(:overlapped))
+  expect outcome([passing(), unnamed], loaded) == ("0", :held(:later_unnamed("1")))
 }
