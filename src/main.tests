@@ -698,6 +698,43 @@ test "a later unnamed trip in any file holds the container" with scenarios {
   })
 }
 
+test "names that differ only in spaces or case are one container" with scenarios {
+  with_tool(() => {
+    list = """
+      schedule quick 1 1.11 3h 1h
+      container TEST0000001 quick 2027-01-02T00:00:00Z
+      container MSKU1234567 quick 2027-01-02T00:00:00Z
+      container TEST0000003 quick 2027-01-02T00:00:00Z
+
+      """
+    write_file("yard.txt", list)
+    write_file("a.fcl", concat([
+      voyage(1, "TEST0000001", 0, List.filled(4, cold)),
+      voyage(2, "msku 123456 7", 0, List.filled(4, cold)),
+      voyage(3, "TEST000000-3", 0, List.filled(4, cold)),
+    ]))
+
+    write_file("b.fcl", voyage(4, " test0000001 ", 16, List.filled(4, warm)))
+    stdout = """
+      TEST0000001 HOLD: b.fcl trip 4, no schedule is met or running
+      MSKU1234567 RELEASE: a.fcl trip 2, 1.11 C for 3h, cold from 2027-01-02T00:00:00Z, completed 2027-01-02T03:00:00Z
+      TEST0000003 HOLD: no trip found
+      1 released, 0 waiting, 2 held
+
+      """
+    expect run_command("release yard.txt a.fcl b.fcl") == CommandResult { exit_code: 1, stdout }
+
+    // The saved file's name is spelled as in the list, and its header as the logger had it.
+    expect run_command("release yard.txt a.fcl b.fcl --out-dir papers").exit_code == 1
+    expect run_command("trips papers/MSKU1234567.fcl").stdout
+      .starts_with("trip 2: container msku 123456 7, lemons")
+
+    write_file("twice.txt", list.replace("MSKU1234567", "test0000001"))
+    expect run_command("release twice.txt a.fcl")
+      == refusal("line 3 of the list: that container is already listed")
+  })
+}
+
 test "one file that can't be read stops the whole shipment" with scenarios {
   with_yard(() => {
     expect run_command("release yard.txt b.fcl missing.fcl")
