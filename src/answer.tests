@@ -43,7 +43,7 @@ type Few = Int where 0 <= it <= 2
 type Start = Int where 0 <= it <= 12, it <= 2 or it == 12  // Most earlier trips are over by 12.
 type Title = own | other | blank | lost
 type Shape = whole | cut(Few) | then_warm | repeated_calibration
-data Leg { file: Few, start: Start, title: Title, shape: Shape }
+data Leg { file: Few, start: Start, title: Title, spelling: Few, shape: Shape }
 data ModelTrip { leg: Leg, number: u16, chart: Text, bytes: List<u8> }
 type Legs = List<Leg> where it.size <= 4
 type Hours = List<Hour> where it.size <= 12
@@ -57,9 +57,9 @@ fn model_trip(leg: Leg, hours: [Hour], place: Int) -> ModelTrip {
 
   number = u16(if leg.title == :lost { 2 + place } else { 1 })
   container = match leg.title {
-    :own => "A"
-    :other => "B"
-    :blank | :lost => ""
+    :own => ["A1", "a1", " A 1 "][leg.spelling]
+    :other => ["B1", "a-1", " A 11"][leg.spelling]
+    :blank | :lost => " ".repeat(leg.spelling)
   }
 
   var bytes = trip_bytes(number, [(leg.start, :header(Header { container, cargo: "" }))])
@@ -103,7 +103,7 @@ fn model_treatment(chart: Str, loaded: Int) -> (Str, Text) {
 
 fn model_line(trips: [ModelTrip], loaded: Int) -> Text {
   latest = trips.filter(trip => trip.leg.title == :own).map(trip => trip.leg.start).max()
-    else return "A HOLD: no trip found"
+    else return "A1 HOLD: no trip found"
   var copies = List<ModelTrip>(), is_followed = false
   for at, trip in trips {
     if trip.leg.title != :own or trip.leg.start != latest { continue }
@@ -133,7 +133,7 @@ fn model_line(trips: [ModelTrip], loaded: Int) -> Text {
     model_treatment(used.chart[min(loaded, used.chart.size)..], loaded)
   }
 
-  "A {word}: {used.leg.file} trip {used.number}, {rest}"
+  "A1 {word}: {used.leg.file} trip {used.number}, {rest}"
 }
 
 fn expect_the_models_line(legs: [Leg], hours: [Hour], loaded: Int) {
@@ -148,9 +148,9 @@ fn expect_the_models_line(legs: [Leg], hours: [Hour], loaded: Int) {
   })
 
   containers =
-    shipments.parse("schedule t 1 2 4h 2h\nschedule t 1 1 3h 2h\ncontainer A t {clock(loaded)}")
+    shipments.parse("schedule t 1 2 4h 2h\nschedule t 1 1 3h 2h\ncontainer A1 t {clock(loaded)}")
   decision = releases.decide(containers[0], files[0] + files[1] + files[2])
-  expect line("A", decision) == model_line(trips, loaded)
+  expect line("A1", decision) == model_line(trips, loaded)
 
   reordered = releases.decide(containers[0], files[2] + files[1] + files[0])
   expect releases.status_of(reordered) == releases.status_of(decision)
@@ -164,7 +164,7 @@ test "so does every six-hour trip" {
   for code in 0..4.pow(6) {
     hours = List.filled_by(6, at => Hour.all[1 + code / 4.pow(at) % 4])
     expect_the_models_line(
-      [Leg { file: 0, start: 0, title: :own, shape: :whole }],
+      [Leg { file: 0, start: 0, title: :own, spelling: 0, shape: :whole }],
       [Hour.one] + hours,
       1,
     )

@@ -2,6 +2,7 @@
 must not panic
 
 import ./trips { Trip }
+import ./names
 import ./pages
 import ./rows
 
@@ -97,7 +98,7 @@ pub spec fn is_latest(recording: Recording, given: [Recording], container: Str) 
 }
 
 pub spec fn is_of(recording: Recording, container: Str) -> Bool {
-  recording.trip.header is some(header) and header.container == container
+  recording.trip.header is some(header) and names.key(header.container) == names.key(container)
 }
 
 pub spec fn Recording.has_row_at(self, time: Moment) -> Bool {

@@ -4,6 +4,7 @@ must not panic
 import time
 import ./calibration { Celsius }
 import ./limit_values { ProbeList, parse_span }
+import ./names
 import ./periods { Limits }
 import ./wording { timestamp }
 
@@ -60,12 +61,12 @@ pub fn parse(list: [u8]) -> List<Container> {
     }
   }
 
-  var containers = List<Container>(), names = Set<Text>()
+  var containers = List<Container>(), seen = Set<Text>()
   for (number, name, treatment, loaded) in listed {
-    invariant every container in containers { names.has(container.name) }
+    invariant every container in containers { seen.has(container.name) }
 
     schedules = treatments.get(treatment) else fail BadLine { number, problem: :unknown_treatment }
-    if not names.add(name) { fail BadLine { number, problem: :listed_twice } }
+    if not seen.add(name) { fail BadLine { number, problem: :listed_twice } }
     containers.push(Container { name, loaded, schedules })
   }
 
@@ -75,7 +76,9 @@ pub fn parse(list: [u8]) -> List<Container> {
 
 spec fn have_different_names(containers: [Container]) -> Bool {
   every later in 0..containers.size {
-    every earlier in 0..later { containers[earlier].name != containers[later].name }
+    every earlier in 0..later {
+      names.key(containers[earlier].name) != names.key(containers[later].name)
+    }
   }
 }
 
