@@ -12,7 +12,7 @@
 5. A reading is never corrected with another probe's calibration, or an outdated one, even if the record of the change was damaged.
 6. Whenever the count restarts, `check` tells me why.
 7. An extracted trip is the logger's own bytes, damage included, and no file of mine is ever overwritten.
-8. Every verdict names the container from its trip's own intact header.
+8. Every verdict from `check` names the container from its trip's own intact header.
 9. A container is released only if its own latest trip has a period, wholly since loading, that qualifies under a single schedule of its treatment.
 10. Every listed container gets exactly one line from `release`, and the files' order never changes which are released, waiting or held.
 11. `release` saves a trip only for a released container, only in `--out-dir` and under that container's name, and it's the very copy that was judged.
@@ -20,6 +20,7 @@
 13. Nothing qualifies or is released under a gap limit as long as the duration, or longer.
 14. No container is released or waiting if a trip of its own that began earlier has an intact row that's later than the latest trip's header, and not before loading.
 15. Nor is one if, in any file, an unnamed trip's first intact page is later than the judged copy's header and all its intact rows.
+16. In `release`, names that differ only in spaces or ASCII letter case are one container, for all of these rules.
 
 ## Other rules
 - If several periods qualify, the verdict names the first, at its full length.
@@ -43,7 +44,7 @@
 - In a shipment's list, a `#` line may be indented, but a comment can't follow other words. A byte-order mark is ignored, and only comments may hold bytes that aren't UTF-8.
 - A loading time has just the form `2027-01-01T00:00:00Z`, with no offset or fraction. A row at exactly that time counts.
 - Only one mistake in a list is reported: the first malformed line, or else the first container that's repeated or has an unknown treatment. Skipped lines are numbered too.
-- A trip's bytes include its damaged pages, so copies that are damaged differently differ. One that's only cut short doesn't.
+- A trip's bytes include its damaged pages, so copies that are damaged differently differ. So do those whose headers spell the container differently. One that's only cut short doesn't.
 - `release` doesn't look at today's date. A container waits if its trip's last intact row is cold, however long ago that was, and even if damaged pages follow.
 - A line feed in a file's name is printed as `\n`, to keep rule 10. A due time after the year 9999 has a five-digit year.
 - A trip counts as saved if its file in `--out-dir` already holds exactly its bytes. That file may be a link, but not one that leads out of the folder.

@@ -54,6 +54,8 @@ FORMAT.md describes the logger's file. NOTES.md has the finer rules.
 
 A `schedule` gives a treatment's name, and then the probes, temperature, duration and gap, as `check` takes them. A gap that isn't shorter than its duration is a mistake, even if no container uses that schedule. A `container` gives its name, treatment and loading time. Only its latest trip is judged, by the header's time, and only from loading on. Trips that tie are copies, of which the longest is used, and then the first given.
 
+Names that differ only in spaces or ASCII letter case are one container. So `MSKU1234567` in the list finds `msku 123456 7`, and listing both `A` and `a` is refused as a repeat. The answer and the saved file's name keep the list's spelling, while other commands show the header's.
+
 RELEASE names the period that was completed earliest. WAIT means that the trip's last row is cold, and names the period that's due earliest. Ties go to the schedule that's listed first. HOLD gives the first of these that applies:
 
 - `no trip found`
@@ -90,7 +92,7 @@ A *qualifying period* begins and ends with cold rows, and lasts the required tim
 
 **Releasing a shipment** (src/main.stet, src/recordings.stet, src/releases.stet, src/treatments.stet, src/answer.stet)
 
-A container's *latest trip* is the one with the latest intact header that names it, in any of the files that you gave. A newer trip whose header is damaged is missed, unless it shows as an unnamed trip that's directly after that one in the same file, or that begins later than its header and all its intact rows.
+A container's *latest trip* is the one with the latest intact header that names it, whatever the spaces and case, in any of the files that you gave. A newer trip whose header is damaged is missed, unless it shows as an unnamed trip that's directly after that one in the same file, or that begins later than its header and all its intact rows.
 - A container is released only if its latest trip has a period, wholly since loading, that qualifies under a single one of its schedules. The period that's chosen is the one completed earliest.
 - It's always held if a copy of that trip differs, an unnamed trip directly follows a copy or is later than the judged one, another of its trips overlaps, or `check` would refuse its row order or calibration numbers. Otherwise such a period always releases it.
 - The order of the files never changes which containers are released, waiting or held.
@@ -133,6 +135,7 @@ No file can crash the code that decodes, lists, checks, reports or extracts it, 
 Besides what's marked above:
 - That the command line is parsed into the right trip and limits, and that doubtful ones are refused.
 - That a shipment's list is parsed into all of its containers, with the right loading times and schedules, and that a mistake is refused with its line.
+- That comparing two names ignores just their spaces and ASCII letter case. The proofs use the code's own comparison, in src/names.stet.
 - What a refusal says on standard error.
 - The report's wording, including how it writes times and temperatures, and the order of its sections.
 - That the dates after `QUALIFIES` are those of the chosen period, and that the second line gives the limits.

@@ -947,8 +947,9 @@ test "a file that differs is kept, even if it's an earlier copy of the trip" wit
 test "two containers never share a file on a disk that ignores case" with scenarios {
   with_released(["a", "A"], () => {
     main_host().edit_disk(disk => { disk.ignores_case = true })
-    expect run_command(release_to_papers) == unsaved([("A", a_differs)])
-    expect bytes_of("papers/a.fcl") == passing("a")
+    expect run_command(release_to_papers)
+      == refusal("line 3 of the list: that container is already listed")
+    expect not is_folder("papers")
   })
 }
 

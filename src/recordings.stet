@@ -10,10 +10,12 @@ import ./rows
 pub type Recording {
   pub readonly file_name: Text,
   pub readonly trip: Trip,
+  pub readonly container_key: List<u8>?,
   pub readonly bytes: Frozen<List<u8>>,
   pub readonly latest_row: Moment?,
   pub readonly precedes_unnamed: Bool,
 }
+  claim @container_key == key_of(@trip)
   claim @latest_row == rows.latest_time(pages.decode_file(@bytes.value))
 
 pub fn in_file(file_name: Str, file: [u8]) -> List<Recording> {
@@ -33,6 +35,7 @@ pub fn in_file(file_name: Str, file: [u8]) -> List<Recording> {
     recordings.push(Recording {
       file_name,
       trip,
+      container_key: key_of(trip),
       bytes: Frozen.of(copy trip.bytes_in(file)),
       latest_row: rows.latest_time(trip.pages_in(decoded)),
       precedes_unnamed: found.get(at + 1) is some(next) and not next.is_named(),
@@ -42,13 +45,16 @@ pub fn in_file(file_name: Str, file: [u8]) -> List<Recording> {
   recordings
 }
 
+fn key_of(trip: Trip) -> List<u8>? { names.key((try trip.header).container) }
+
 pub fn of_container(given: [Recording], container: Str) -> List<Recording> {
   claim every recording in result { given.has(recording) and is_of(recording, container) }
   claim every recording in given {
     if is_of(recording, container) { result.has(recording) }
   }
 
-  given.filter(recording => recording.trip.header is some(header) and header.container == container)
+  key = names.key(container)
+  given.filter(recording => recording.container_key is some(found) and found == key)
 }
 
 // The copies stay in the order that they were given.

@@ -23,8 +23,9 @@ test "trips that tie are copies, whatever their numbers" {
   expect latest_numbers(header(3, "A", 5) + header(2, "A", 4) + header(1, "A", 5), "A") == [3, 1]
 }
 
-test "a container's name has to match exactly" {
-  expect latest_numbers(header(1, "a", 0) + header(2, "A ", 0) + header(3, "AB", 0), "A") == []
+test "a container's name has to match, but for spaces and case" {
+  file = header(1, "a", 0) + header(2, "A ", 0) + header(3, "AB", 0) + header(4, " ", 0)
+  expect latest_numbers(file, each("A", "a")) == [1, 2]
 }
 
 test "only the trip directly before an unnamed one is marked" {

@@ -61,6 +61,11 @@ test "a copy differs even if it's only by damage" {
   expect outcome([passing(), passing(), other]) == ("0", :held(:copy_differs))
 }
 
+test "a copy differs even if it's only by the spelling of its name" {
+  expect outcome([passing(), voyage(1, "a", 0, List.filled(5, cold))])
+    == ("0", :held(:copy_differs))
+}
+
 test "an unnamed trip after a shorter copy holds the container too" {
   unnamed = voyage(2, " ", 4, [warm])
   expect outcome([passing()[..256] + unnamed, passing()]) == ("1", :held(:followed_by_unnamed))

@@ -61,12 +61,12 @@ pub fn parse(list: [u8]) -> List<Container> {
     }
   }
 
-  var containers = List<Container>(), seen = Set<Text>()
+  var containers = List<Container>(), seen = Set<List<u8>>()
   for (number, name, treatment, loaded) in listed {
-    invariant every container in containers { seen.has(container.name) }
+    invariant every container in containers { seen.has(names.key(container.name)) }
 
     schedules = treatments.get(treatment) else fail BadLine { number, problem: :unknown_treatment }
-    if not seen.add(name) { fail BadLine { number, problem: :listed_twice } }
+    if not seen.add(names.key(name)) { fail BadLine { number, problem: :listed_twice } }
     containers.push(Container { name, loaded, schedules })
   }
 

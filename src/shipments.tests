@@ -9,7 +9,7 @@ test "each container gets its own treatment's schedules, wherever they're listed
     " \t",
     "  #schedule quick 1 9 1s 9h",
     "schedule Quick 3,2 -0.5 9d30m 90s",
-    " container b Quick 1970-01-01T00:00:00Z",
+    " container c Quick 1970-01-01T00:00:00Z",
     "schedule quick 1 2 3h 1h",
   ]
   expect parse(lines.join(each("\n", "\r\n"))) == [
@@ -19,7 +19,7 @@ test "each container gets its own treatment's schedules, wherever they're listed
       schedules: [quick, Limits { ..quick, max_temperature: 2 }],
     },
     Container {
-      name: "b",
+      name: "c",
       loaded: Moment.epoch(),
       schedules: [
         Limits { probes: [3, 2], max_temperature: -0.5, duration: 216h + 30m, max_gap: 90s },
@@ -52,6 +52,7 @@ test "a doubtful line is refused, with its number" {
     ("container B quick 2027-01-01T00:00:00+00:00", :bad_time),
     ("container B Quick 2027-01-01T00:00:00Z", :unknown_treatment),
     ("container A quick 2027-01-01T00:00:00Z", :listed_twice),
+    ("container a quick 2027-01-01T00:00:00Z", :listed_twice),
   ]
   for (line, problem) in cases {
     _ = parse("{good_lines}\n# comment\n{line}\n") catch BadLine(found) {
