@@ -933,6 +933,32 @@ test "a trip that's already there counts as saved, even on a full disk" with sce
   })
 }
 
+test "an earlier morning's copy counts as saved while it shows the period" with scenarios {
+  with_released(["TEST0000001"], () => {
+    earlier =
+      voyage(1, "TEST0000001", 0, [cold, cold, cold]) + trip_bytes(1, [(3, hourly([1], [cold]))])
+    write_file("papers/TEST0000001.fcl", earlier)
+    write_file("today.fcl", earlier + trip_bytes(1, [(4, hourly([1], [cold, cold]))]))
+    stdout = """
+      TEST0000001 RELEASE: today.fcl trip 1, 1.11 C for 3h, cold from 2027-01-02T00:00:00Z, completed 2027-01-02T03:00:00Z
+      1 released, 0 waiting, 0 held
+
+      """
+    expect run_command("release yard.txt today.fcl --out-dir papers") == CommandResult { stdout }
+
+    write_file(
+      "later.txt",
+      "schedule quick 1 1.11 3h 1h\ncontainer TEST0000001 quick 2027-01-02T01:00:00Z\n",
+    )
+    expect run_command("release later.txt today.fcl --out-dir papers") == CommandResult {
+      ..refusal("TEST0000001's trip can't be saved: {a_differs.replace("A", "TEST0000001")}"),
+      stdout: stdout.replace("T00:", "T01:").replace("T03:", "T04:"),
+    }
+
+    expect bytes_of("papers/TEST0000001.fcl") == earlier
+  })
+}
+
 test "a file that differs is kept, even if it's an earlier copy of the trip" with scenarios {
   with_released(["A", "B"], () => {
     newest = passing("A") + two_more_rows()
