@@ -959,6 +959,36 @@ test "an earlier morning's copy counts as saved while it shows the period" with 
   })
 }
 
+test "any file counts as saved just if it begins the trip and releases it alone" with scenarios {
+  with_released(["A"], () => {
+    var trip = voyage(3, "a", 0, [cold])
+    for hour in 1..6 { trip += trip_bytes(3, [(hour, hourly([1], [cold]))]) }
+    write_file("a.fcl", trip)
+
+    loaded = each(0..3)
+    write_file(
+      "yard.txt",
+      "schedule quick 1 1.11 3h 1h\ncontainer A quick 2027-01-02T0{loaded}:00:00Z",
+    )
+
+    // After the header and the calibration, each page has one row. "FL1" is how the next begins.
+    page_count = each(0..=8)
+    kept = concat([trip[..page_count * 128], each("", "FL1", "x")])
+    write_file("papers/A.fcl", kept)
+    releases_alone = run_command("release yard.txt papers/A.fcl").exit_code == 0
+    expect releases_alone == (page_count - 2 >= loaded + 4)
+
+    expected = if trip.starts_with(kept) and releases_alone {
+      run_command("release yard.txt a.fcl")
+    } else {
+      unsaved([("A", a_differs)])
+    }
+
+    expect run_command(release_to_papers) == expected
+    expect bytes_of("papers/A.fcl") == kept
+  })
+}
+
 test "a file that differs is kept, even if it's an earlier copy of the trip" with scenarios {
   with_released(["A", "B"], () => {
     newest = passing("A") + two_more_rows()
