@@ -1,8 +1,7 @@
 # Notes
 
 ## Open questions
-- Should a newer download replace a trip that `release` saved on an earlier morning? Rule 7 says that no file is overwritten, so it doesn't, even if the new copy only adds rows. `release` names the container and exits with 2 until the old file is moved away.
-- Will `--out-dir` hold a symbolic link to a list or to downloads that are kept elsewhere? An input that's named through such a link is refused with exit 2, though it's read without the option, so name it by its real path. Allowing it would take `may read anything` in package.stet.
+None.
 
 ## Rules that must always hold
 1. No period qualifies if a required probe read above the limit during it, after calibration, by however little, or gave an uncalibrated reading of any value.
@@ -16,7 +15,7 @@
 9. A container is released only if its own latest trip has a period, wholly since loading, that qualifies under a single schedule of its treatment.
 10. Every listed container gets exactly one line from `release`, and the files' order never changes which are released, waiting or held.
 11. `release` saves a trip only for a released container, only in `--out-dir` and under that container's name, and it's the very copy that was judged.
-12. With `--out-dir`, an exit code of 0 or 1 means that every released container's trip is in that folder.
+12. With `--out-dir`, an exit code of 0 or 1 means that every released container's file in that folder holds its judged trip, at least through the completed period.
 13. Nothing qualifies or is released under a gap limit as long as the duration, or longer.
 14. No container is released or waiting if a trip of its own that began earlier has an intact row that's later than the latest trip's header, and not before loading.
 15. Nor is one if, in any file, an unnamed trip's first intact page is later than the judged copy's header and all its intact rows.
@@ -47,6 +46,6 @@
 - A trip's bytes include its damaged pages, so copies that are damaged differently differ. So do those whose headers spell the container differently. One that's only cut short doesn't.
 - `release` doesn't look at today's date. A container waits if its trip's last intact row is cold, however long ago that was, and even if damaged pages follow.
 - A line feed in a file's name is printed as `\n`, to keep rule 10. A due time after the year 9999 has a five-digit year.
-- A trip counts as saved if its file in `--out-dir` already holds exactly its bytes. That file may be a link, but not one that leads out of the folder.
+- A file in `--out-dir` that counts as a saved trip may be a link, but not one that leads out of the folder.
 - `release` removes nothing, so a trip that it saved earlier stays even if its container now waits or is held.
 - `--out-dir` isn't made if every released container has a name that can't be saved.

@@ -75,9 +75,11 @@ It exits with 0 if all are released, and otherwise with 1. It prints nothing and
 
 This prints the same answer, but first saves papers/voyage7/DEMU0000002.fcl. Each released container gets such a file, with the copy of its trip that was judged, byte for byte as `extract` would write it. The folder, and any above it, is made only when there's a trip to save.
 
-You can use the same folder each morning. A file that already holds exactly that trip counts as saved. One that differs is never overwritten, even by a longer download of the same trip, so move it away to save the new one.
+You can use the same folder each morning. A file that's already there counts as saved, silently, if the judged copy begins with all its bytes, and that file alone would release the container under today's list. A saved trip is never replaced, even by a longer download, so move it away if you want the new one.
 
-A trip can't be saved if its file differs, its container's name has anything but ASCII letters, digits, `-` and `_`, or the system refuses. `release` then names the container and says why on standard error, saves the others, prints the whole answer and exits with 2.
+A trip can't be saved if any other file is there, its container's name has anything but ASCII letters, digits, `-` and `_`, or the system refuses. `release` then names the container and says why on standard error, saves the others, prints the whole answer and exits with 2.
+
+A list or a logger file is refused, with exit 2, if it's named through a link that leads out of `--out-dir`. Use its real path.
 
 ## What's proved
 A *qualifying period* begins and ends with cold rows, and lasts the required time. It has no gap over the limit, and no warm or uncalibrated reading of a required probe. The gap limit is always shorter than the required time, so two lone readings never qualify.
@@ -99,7 +101,7 @@ A container's *latest trip* is the one with the latest intact header that names 
 - `release` exits with 0 only if every container is released, and with 1 only if one isn't. A list with no container, or with one twice, is never accepted.
 - The answer has a line for each container, in order, that begins with its name and the right one of RELEASE, WAIT and HOLD. Exit 0 or 1 means that the answer was printed. That each of its lines comes out unchanged, as one line, is only tested.
 - `release` saves only with `--out-dir`, before it prints, and only for a released container whose name is allowed. What it saves is the very copy that was judged.
-- With `--out-dir`, exit 0 or 1 means that every released container's copy was saved, or was already there byte for byte.
+- With `--out-dir`, exit 0 or 1 means that every released container's copy was saved, or its file already held a beginning of that copy that releases the container by itself.
 
 That the file in those last two rules is DIR/NAME.fcl is only tested. They say nothing of the folder's other files: a trip that was saved earlier stays, even if its container is now held.
 
@@ -143,7 +145,7 @@ Besides what's marked above:
 - That a power cut during a period is given as a reason for its end, unless the power came back first.
 - That an extracted trip gets the same report word for word, and is never left half written, and that an existing file is refused.
 - In `release`'s answer: all that follows RELEASE, WAIT or HOLD, including the file, trip and dates. Also the totals, whether an unreleased container waits or is held, which period is due earliest, and who wins a tie.
-- With `--out-dir`: that the folder is made only for a trip to save, that an identical file is accepted, and that a crash leaves no part of a trip under its name. Also that if one trip can't be saved, its container is named, the others are saved and the whole answer is printed.
+- With `--out-dir`: that the folder is made only for a trip to save, that a file that should count as saved is accepted, and that a crash leaves no part of a trip under its name. Also that if one trip can't be saved, its container is named, the others are saved and the whole answer is printed.
 - Writing pages, the samples and the listings.
 
 The file is held in memory. A year of eight probes, read every minute, is a 10 MB file and is checked in under a second. `release` holds all its files, and takes about 4 seconds and 600 MB for 48 such containers, or a second more to save them. The checksums catch accidents, and not forgery.

@@ -327,13 +327,13 @@ fn save_released(folder: cli.File, containers: [Container], decisions: [Decision
   proved require decisions.size == containers.size
   claim result == (save_trip never failed)
   claim if result {
-    every at, container in containers { has_if_released(folder, container.name, decisions[at]) }
+    every at, container in containers { has_if_released(folder, container, decisions[at]) }
   }
 
   var are_saved = true
   for at, container in containers {
     if decisions[at] is some(decision) and decision.standing is :released(_) {
-      save_trip(folder, container.name, decision.bytes.value) catch e {
+      save_trip(folder, container, decision.bytes.value) catch e {
         reason = "{container.name}'s trip can't be saved: {e}"
         Log.line("coldcheck: {system.unquoted_line(reason)}")
         are_saved = false
@@ -344,20 +344,20 @@ fn save_released(folder: cli.File, containers: [Container], decisions: [Decision
   are_saved
 }
 
-fn save_trip(folder: cli.File, name: Str, bytes: [u8]) {
-  claim if succeeds { has_trip(folder, name, bytes) }
+fn save_trip(folder: cli.File, container: Container, bytes: [u8]) {
+  claim if succeeds { has_trip(folder, container, bytes) }
   claim if fails {
-    not is_plain_name(name) or io.make_folders failed _ or io.save_new failed _
+    not is_plain_name(container.name) or io.make_folders failed _ or io.save_new failed _
   }
 
-  if not name.bytes.all(byte => name_characters.has(byte)) {
+  if not container.name.bytes.all(byte => name_characters.has(byte)) {
     fail error.other("its name may have only ASCII letters, digits, - and _")
   }
 
-  path = path_for(folder, name)
+  path = path_for(folder, container.name)
   io.make_folders(folder.path())
   io.save_new(path, bytes) catch io.Error { reason: :exists, .. } {
-    if not already_holds(path, bytes) {
+    if not already_holds(path, bytes, container) {
       fail error.other("{path} already exists and differs, and no file is ever overwritten")
     }
 
@@ -368,10 +368,12 @@ fn save_trip(folder: cli.File, name: Str, bytes: [u8]) {
 
 fn path_for(folder: cli.File, name: Str) -> Path { "{folder.path()}/{name}.fcl" }
 
-fn already_holds(path: Path, bytes: [u8]) -> Bool {
+fn already_holds(path: Path, bytes: [u8], container: Container) -> Bool {
   // Look first, since reading a pipe could wait forever, and a huge file could fill memory.
   found = io.stat(path) else return false
-  found.kind == :file and found.size == bytes.size and io.read(path) == bytes
+  found.kind == :file
+    and found.size <= bytes.size
+    and releases.can_stand_for(io.read(path), bytes, container)
 }
 
 spec fn is_plain_name(name: Str) -> Bool {
@@ -384,16 +386,19 @@ spec fn is_path_for(path: Path, folder: cli.File, name: Str) -> Bool {
   is_plain_name(name) and path == path_for(folder, name)
 }
 
-// Whether just these bytes were saved under this name, or were found there.
-spec fn has_trip(folder: cli.File, name: Str, bytes: [u8]) -> Bool {
+// Whether just these bytes were saved under the container's name, or enough was found there.
+spec fn has_trip(folder: cli.File, container: Container, bytes: [u8]) -> Bool {
   (any io.save_new(path, saved, _) returned _ {
-    is_path_for(path, folder, name) and saved == bytes
-  }) or any io.read(path, _) returned found { is_path_for(path, folder, name) and found == bytes }
+    is_path_for(path, folder, container.name) and saved == bytes
+  })
+    or any io.read(path, _) returned found {
+      is_path_for(path, folder, container.name) and releases.is_enough_of(found, bytes, container)
+    }
 }
 
-spec fn has_if_released(folder: cli.File, name: Str, decision: Decision?) -> Bool {
+spec fn has_if_released(folder: cli.File, container: Container, decision: Decision?) -> Bool {
   if decision is some(made) and made.standing is :released(_) {
-    has_trip(folder, name, made.bytes.value)
+    has_trip(folder, container, made.bytes.value)
   }
 }
 
@@ -401,7 +406,7 @@ spec fn has_every_released_trip(folder: cli.File, list: cli.File, files: [cli.Fi
   any shipments.parse(listed) returned containers {
     was_read(list, listed) and any read_recordings(from) returned given {
       identical(from, files) and every container in containers {
-        has_if_released(folder, container.name, releases.decide(container, given))
+        has_if_released(folder, container, releases.decide(container, given))
       }
     }
   }

@@ -989,11 +989,16 @@ test "any file counts as saved just if it begins the trip and releases it alone"
   })
 }
 
-test "a file that differs is kept, even if it's an earlier copy of the trip" with scenarios {
+test "a file that differs is kept, even if it's a longer copy of the trip" with scenarios {
   with_released(["A", "B"], () => {
     newest = passing("A") + two_more_rows()
     write_file("a.fcl", newest + passing("B"))
-    kept = each(passing("A"), passing("A") + damaged_page, newest + damaged_page, List<u8>())
+    kept = each(
+      newest + trip_bytes(3, [(6, :power_cut)]),
+      passing("A") + damaged_page,
+      newest + damaged_page,
+      List<u8>(),
+    )
     write_file("papers/A.fcl", kept)
     expect run_command(release_to_papers) == unsaved([("A", a_differs)])
     expect (bytes_of("papers/A.fcl"), bytes_of("papers/B.fcl")) == (kept, passing("B"))

@@ -148,6 +148,27 @@ pub proof fn order_is_irrelevant(container: Container, given: [Recording], reord
   claim status_of(decide(container, given)) == status_of(decide(container, reordered))
 }
 
+// Whether a file that's already saved will do for the copy that released the container. It may be
+// from an earlier morning, if that much of the trip releases the container by itself.
+pub fn can_stand_for(saved: [u8], judged: [u8], container: Container) -> Bool {
+  claim if result { is_enough_of(saved, judged, container) }
+
+  saved == judged
+    or (judged.starts_with(saved) and judge(pages.decode_file(saved), container) is :released(_))
+}
+
+// Whether this is the judged copy, or a beginning of it that has a qualifying period since loading.
+pub spec fn is_enough_of(saved: [u8], judged: [u8], container: Container) -> Bool {
+  opaque
+
+  saved == judged
+    or (judged.starts_with(saved) and any done: Completion {
+      container.schedules.has(done.count.schedule)
+        and done.count.from >= container.loaded
+        and is_shown_by(done, rows.calibrate(pages.decode_file(saved)))
+    })
+}
+
 fn judge(trip: [Page], container: Container) -> Standing {
   spec all_rows = rows.calibrate(trip)
   spec is_trusted = is_in_order(all_rows) and not rows.reuses_a_calibration_number(trip)
