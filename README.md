@@ -101,7 +101,7 @@ A container's *latest trip* is the one with the latest intact header that names 
 - `release` exits with 0 only if every container is released, and with 1 only if one isn't. A list with no container, or with one twice, is never accepted.
 - The answer has a line for each container, in order, that begins with its name and the right one of RELEASE, WAIT and HOLD. Exit 0 or 1 means that the answer was printed. That each of its lines comes out unchanged, as one line, is only tested.
 - `release` saves only with `--out-dir`, before it prints, and only for a released container whose name is allowed. What it saves is the very copy that was judged.
-- With `--out-dir`, exit 0 or 1 means that every released container's copy was saved, or its file already held a beginning of that copy that releases the container by itself.
+- With `--out-dir`, exit 0 or 1 means that every released container's copy was saved, or that its file already held that copy's first bytes, at least through the very period that released it.
 
 That the file in those last two rules is DIR/NAME.fcl is only tested. They say nothing of the folder's other files: a trip that was saved earlier stays, even if its container is now held.
 

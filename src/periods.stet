@@ -4,7 +4,7 @@ must not panic
 import ./calibration { Calibration, Celsius, Value, value_of }
 import ./packing { Reading }
 import ./pages { Probe }
-import ./rows { Row }
+import ./rows { Row, begins_with }
 import ./wording { timestamp }
 
 pub type RequiredProbes = List<Probe> where it.size > 0
@@ -82,6 +82,14 @@ pub spec fn qualifies(rows: [Row], first: Int, last: Int, limits: Limits) -> Boo
 pub proof fn lone_readings_never_qualify(rows: [Row], first: Int, last: Int, limits: Limits) {
   require qualifies(rows, first, last, limits)
   claim any at in first + 1..last { is_cold(rows[at], limits) }
+}
+
+pub proof fn later_rows_change_nothing(kept: [Row], rows: [Row]) {
+  require begins_with(rows, kept)
+  claim every first: Int, last: Int, limits: Limits {
+    qualifies(kept, first, last, limits)
+      == (last < kept.size and qualifies(rows, first, last, limits))
+  }
 }
 
 // Whether every stretch that qualifies lies either within this period or wholly after it.

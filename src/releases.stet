@@ -3,7 +3,7 @@ must not panic
 
 import ./pages { Page }
 import ./recordings { Recording, is_latest, is_of }
-import ./rows
+import ./rows { Row }
 import ./shipments { Container }
 import ./treatments { Completion, Count, is_shown_by }
 import ./periods { Limits, is_in_order, qualifies }
@@ -162,11 +162,46 @@ pub spec fn is_enough_of(saved: [u8], judged: [u8], container: Container) -> Boo
   opaque
 
   saved == judged
-    or (judged.starts_with(saved) and any done: Completion {
-      container.schedules.has(done.count.schedule)
-        and done.count.from >= container.loaded
-        and is_shown_by(done, rows.calibrate(pages.decode_file(saved)))
-    })
+    or (judged.starts_with(saved)
+      and has_a_period(rows.calibrate(pages.decode_file(saved)), container))
+}
+
+spec fn has_a_period(recorded: [Row], container: Container) -> Bool {
+  any schedule in container.schedules {
+    any first: Int, last: Int {
+      qualifies(recorded, first, last, schedule) and recorded[first].time >= container.loaded
+    }
+  }
+}
+
+// The paperwork never stops short. It shows the very period that the answer names.
+pub proof fn saved_trip_shows_its_release(container: Container, given: [Recording], saved: [u8]) {
+  claim if decide(container, given) is some(decision)
+      and decision.standing is :released(done)
+      and is_enough_of(saved, decision.bytes.value, container) {
+    is_shown_by(done, rows.calibrate(pages.decode_file(saved)))
+  }
+
+  if decide(container, given) is some(decision)
+      and decision.standing is :released(done)
+      and is_enough_of(saved, decision.bytes.value, container)
+      and saved != decision.bytes.value {
+    kept = rows.calibrate(pages.decode_file(saved))
+    rows.cutting_keeps_the_first_rows(saved, decision.bytes.value)
+    first_period_is_kept(done, kept, pages.decode_file(decision.bytes.value), container)
+  }
+}
+
+// If a trip's first rows have any period, they have the one that was completed earliest.
+proof fn first_period_is_kept(done: Completion, kept: [Row], trip: [Page], container: Container) {
+  require judge(trip, container) == :released(done)
+  require rows.begins_with(rows.calibrate(trip), kept), has_a_period(kept, container)
+  claim is_shown_by(done, kept)
+
+  all_rows = rows.calibrate(trip)
+  periods.later_rows_change_nothing(kept, all_rows)
+  prove is_in_order(all_rows)
+  prove done.time <= all_rows[kept.size - 1].time
 }
 
 fn judge(trip: [Page], container: Container) -> Standing {

@@ -2,6 +2,7 @@
 must not panic
 
 import ./calibration { Calibration, Value, value_of }
+import ./layout
 import ./pages { Block, Page, Probe, max_probes }
 
 // Every probe's value at one time. `page` is the position of the row's block within its trip.
@@ -166,6 +167,52 @@ spec fn latest_calibration(earlier: [Page], probe: Int) -> Calibration? {
 pub proof fn no_row_is_lost(trip: [Page], position: Int, index: Int) {
   require 0 <= position < trip.size, 0 <= index < rows_in(trip[position])
   claim any row in calibrate(trip) { is_row_at(row, trip, position, index) }
+}
+
+// A file that's cut short, even within a page, has the same rows as far as it goes.
+pub proof fn cutting_keeps_the_first_rows(cut: [u8], whole: [u8]) {
+  require whole.starts_with(cut)
+  claim begins_with(calibrate(pages.decode_file(whole)), calibrate(pages.decode_file(cut)))
+
+  kept = pages.decode_file(cut)
+  trip = pages.decode_file(whole)
+  count = cut.size / 128
+  prove every at in 0..count { layout.page_at(cut, at) == layout.page_at(whole, at) }
+  prove kept[..count] == trip[..count]
+  prove every at in count..kept.size { kept[at] is :damaged(_) }
+  prove rows_before(kept, kept.size) == rows_before(kept, count)
+  same_pages_give_same_rows(calibrate(kept), kept, calibrate(trip), trip, count)
+}
+
+pub spec fn begins_with(rows: [Row], first: [Row]) -> Bool {
+  first.size <= rows.size and every at, row in first { rows[at] == row }
+}
+
+proof fn same_pages_give_same_rows(
+  a: [Row],
+  a_pages: [Page],
+  b: [Row],
+  b_pages: [Page],
+  count: Int,
+) {
+  require 0 <= count <= a_pages.size, count <= b_pages.size, a_pages[..count] == b_pages[..count]
+  require has_every_row_in_order(a, a_pages), has_every_row_in_order(b, b_pages)
+  decreases count
+  claim every at in 0..rows_before(a_pages, count) { a.get(at) == b.get(at) }
+
+  if count > 0 {
+    last = count - 1
+    prove a_pages[..last] == b_pages[..last]
+    prove a_pages[last] == b_pages[last]
+    same_pages_give_same_rows(a, a_pages, b, b_pages, last)
+    start = rows_before(a_pages, last)
+    prove start == rows_before(b_pages, last)
+    prove rows_before(a_pages, count) == start + rows_in(a_pages[last])
+    prove every at in start..rows_before(a_pages, count) { a.get(at) == b.get(at) } by {
+      prove a.get(at) is some(row) and is_row_at(row, a_pages, last, at - start)
+      prove b.get(at) is some(row) and is_row_at(row, b_pages, last, at - start)
+    }
+  }
 }
 
 // A calibration lasts until its probe is calibrated again or replaced.
