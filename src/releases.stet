@@ -200,7 +200,8 @@ proof fn first_period_is_kept(done: Completion, kept: [Row], trip: [Page], conta
 
   all_rows = rows.calibrate(trip)
   periods.later_rows_change_nothing(kept, all_rows)
-  prove is_in_order(all_rows)
+
+  // The period that those rows have can't have been completed any earlier.
   prove done.time <= all_rows[kept.size - 1].time
 }
 

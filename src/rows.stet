@@ -177,10 +177,6 @@ pub proof fn cutting_keeps_the_first_rows(cut: [u8], whole: [u8]) {
   kept = pages.decode_file(cut)
   trip = pages.decode_file(whole)
   count = cut.size / 128
-  prove every at in 0..count { layout.page_at(cut, at) == layout.page_at(whole, at) }
-  prove kept[..count] == trip[..count]
-  prove every at in count..kept.size { kept[at] is :damaged(_) }
-  prove rows_before(kept, kept.size) == rows_before(kept, count)
   same_pages_give_same_rows(calibrate(kept), kept, calibrate(trip), trip, count)
 }
 
@@ -202,15 +198,11 @@ proof fn same_pages_give_same_rows(
 
   if count > 0 {
     last = count - 1
-    prove a_pages[..last] == b_pages[..last]
-    prove a_pages[last] == b_pages[last]
     same_pages_give_same_rows(a, a_pages, b, b_pages, last)
     start = rows_before(a_pages, last)
     prove start == rows_before(b_pages, last)
-    prove rows_before(a_pages, count) == start + rows_in(a_pages[last])
     prove every at in start..rows_before(a_pages, count) { a.get(at) == b.get(at) } by {
       prove a.get(at) is some(row) and is_row_at(row, a_pages, last, at - start)
-      prove b.get(at) is some(row) and is_row_at(row, b_pages, last, at - start)
     }
   }
 }
