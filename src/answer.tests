@@ -2,7 +2,7 @@ import ./fixtures { calibrated, hourly, trip_bytes }
 import ./packing { Reading }
 import ./pages { Header }
 import ./periods { Limits }
-import ./recordings
+import ./recordings { Downloads }
 
 fn due_after(days: Int) -> Text {
   schedule = Limits { probes: [1], max_temperature: 0, duration: 24h * days, max_gap: 1h }
@@ -149,10 +149,10 @@ fn expect_the_models_line(legs: [Leg], hours: [Hour], loaded: Int) {
 
   containers =
     shipments.parse("schedule t 1 2 4h 2h\nschedule t 1 1 3h 2h\ncontainer A1 t {clock(loaded)}")
-  decision = releases.decide(containers[0], files[0] + files[1] + files[2])
+  decision = releases.decide(containers[0], Downloads(files[0] + files[1] + files[2]))
   expect line("A1", decision) == model_line(trips, loaded)
 
-  reordered = releases.decide(containers[0], files[2] + files[1] + files[0])
+  reordered = releases.decide(containers[0], Downloads(files[2] + files[1] + files[0]))
   expect releases.status_of(reordered) == releases.status_of(decision)
 }
 

@@ -8,7 +8,7 @@ import ./listing
 import ./pages { Page }
 import ./periods { Limits }
 import ./reasons { Evidence }
-import ./recordings { Recording }
+import ./recordings { Downloads, Recording }
 import ./releases { Decision }
 import ./report
 import ./rows
@@ -279,14 +279,14 @@ spec fn was_read(file: cli.File, contents: [u8]) -> Bool {
   any io.read(path, _) returned bytes { path == file.path() and bytes == contents }
 }
 
-fn read_recordings(files: [cli.File]) -> List<Recording> {
+fn read_recordings(files: [cli.File]) -> Downloads {
   // No file is passed over, since it might hold a newer trip, and no trip comes from elsewhere.
   claim if succeeds {
-    every file in files { has_trips_of(result, file) }
+    every file in files { has_trips_of(result.trips, file) }
   }
 
   claim if succeeds {
-    every recording in result {
+    every recording in result.trips {
       any file in files { is_from(recording, file) }
     }
   }
@@ -304,7 +304,7 @@ fn read_recordings(files: [cli.File]) -> List<Recording> {
     given.append(found)
   }
 
-  given
+  Downloads(given)
 }
 
 spec fn has_trips_of(given: [Recording], file: cli.File) -> Bool {
@@ -355,6 +355,7 @@ fn save_trip(folder: cli.File, container: Container, bytes: [u8]) {
   }
 
   path = path_for(folder, container.name)
+  prove is_path_for(path, folder, container.name)
   io.make_folders(folder.path())
   io.save_new(path, bytes) catch io.Error { reason: :exists, .. } {
     if not already_holds(path, bytes, container) {
@@ -383,6 +384,8 @@ spec fn is_plain_name(name: Str) -> Bool {
 }
 
 spec fn is_path_for(path: Path, folder: cli.File, name: Str) -> Bool {
+  opaque
+
   is_plain_name(name) and path == path_for(folder, name)
 }
 

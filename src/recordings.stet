@@ -47,6 +47,16 @@ pub fn in_file(file_name: Str, file: [u8]) -> List<Recording> {
 
 fn key_of(trip: Trip) -> List<u8>? { names.key((try trip.header).container) }
 
+// The trips of all the files, in the order given. The unnamed ones concern every container, so
+// they're picked out just once.
+pub type Downloads { pub readonly trips: List<Recording>, pub readonly unnamed: List<Recording> }
+  claim @unnamed == @trips.filter(recording => not recording.trip.is_named())
+
+pub fn Downloads.new(take given: List<Recording>) -> Downloads {
+  unnamed = given.filter(recording => not recording.trip.is_named())
+  Downloads { trips: given, unnamed }
+}
+
 pub fn of_container(given: [Recording], container: Str) -> List<Recording> {
   claim every recording in result { given.has(recording) and is_of(recording, container) }
   claim every recording in given {

@@ -2,7 +2,7 @@
 must not panic
 
 import ./pages { Page }
-import ./recordings { Recording, is_latest, is_of }
+import ./recordings { Downloads, Recording, is_latest, is_of }
 import ./rows { Row }
 import ./shipments { Container }
 import ./treatments { Completion, Count, is_shown_by }
@@ -33,15 +33,15 @@ pub fn status_of(decision: Decision?) -> Status {
 }
 
 // Returns none if no trip names the container.
-pub fn decide(container: Container, given: [Recording]) -> Decision? {
-  claim (result is none) == every recording in given { not is_of(recording, container.name) }
+pub fn decide(container: Container, given: Downloads) -> Decision? {
+  claim (result is none) == every recording in given.trips { not is_of(recording, container.name) }
   claim if result is some(decision) {
-    any used in given {
-      is_longest_copy(used, given, container.name)
+    any used in given.trips {
+      is_longest_copy(used, given.trips, container.name)
         and decision.file_name == used.file_name
         and decision.trip == used.trip.number
         and decision.bytes.value == used.bytes.value
-        and if is_beyond_doubt(used, given, container) {
+        and if is_beyond_doubt(used, given.trips, container) {
           decision.standing == judge(pages.decode_file(used.bytes.value), container)
         } else {
           decision.standing is :held(_)
@@ -49,7 +49,7 @@ pub fn decide(container: Container, given: [Recording]) -> Decision? {
     }
   }
 
-  own = recordings.of_container(given, container.name)
+  own = recordings.of_container(given.trips, container.name)
   copies = recordings.latest_copies(own)
   longest = try copies.max_by(recording => recording.bytes.size)
   by_itself = judge(pages.decode_file(longest.bytes.value), container)
@@ -61,7 +61,7 @@ pub fn decide(container: Container, given: [Recording]) -> Decision? {
     :held(:untrusted)
   } else if own.any(other => other.overlaps(longest, container.loaded)) {
     :held(:overlapped)
-  } else if given.first_where(other => other.is_unnamed_after(longest)) is some(unnamed) {
+  } else if given.unnamed.first_where(other => other.is_unnamed_after(longest)) is some(unnamed) {
     :held(:later_unnamed(unnamed.file_name))
   } else {
     by_itself
@@ -93,12 +93,12 @@ spec fn is_beyond_doubt(used: Recording, given: [Recording], container: Containe
 }
 
 // No fruit is released on another container's readings, last voyage's or those of an empty box.
-pub proof fn release_needs_its_own_cold_period(container: Container, given: [Recording]) {
+pub proof fn release_needs_its_own_cold_period(container: Container, given: Downloads) {
   claim if decide(container, given) is some(decision) and decision.standing is :released(done) {
     container.schedules.has(done.count.schedule)
       and done.count.from >= container.loaded
-      and any used in given {
-        is_latest(used, given, container.name)
+      and any used in given.trips {
+        is_latest(used, given.trips, container.name)
           and decision.bytes.value == used.bytes.value
           and is_shown_by(done, rows.calibrate(pages.decode_file(used.bytes.value)))
       }
@@ -109,13 +109,13 @@ pub proof fn release_needs_its_own_cold_period(container: Container, given: [Rec
 // after its latest trip began, is in a copy of the trip that was judged.
 pub proof fn no_logger_is_ignored(
   container: Container,
-  given: [Recording],
+  given: Downloads,
   latest: Recording,
   other: Recording,
   time: Moment,
 ) {
-  require is_latest(latest, given, container.name)
-  require given.has(other), is_of(other, container.name), other.has_row_at(time)
+  require is_latest(latest, given.trips, container.name)
+  require given.trips.has(other), is_of(other, container.name), other.has_row_at(time)
   require time > latest.trip.began, time >= container.loaded
   claim decide(container, given) is some(decision)
     and (decision.standing is :held(_)
@@ -125,15 +125,11 @@ pub proof fn no_logger_is_ignored(
 // A lost name can't pass off a past voyage as the latest. Unless the container is held, each
 // unnamed trip, wherever it is, had begun by the time of the judged copy's header or one of its
 // rows.
-pub proof fn no_unnamed_trip_is_later(
-  container: Container,
-  given: [Recording],
-  unnamed: Recording,
-) {
-  require given.has(unnamed), not unnamed.trip.is_named()
+pub proof fn no_unnamed_trip_is_later(container: Container, given: Downloads, unnamed: Recording) {
+  require given.trips.has(unnamed), not unnamed.trip.is_named()
   claim if decide(container, given) is some(decision) and decision.standing is not :held(_) {
-    any used in given {
-      is_latest(used, given, container.name)
+    any used in given.trips {
+      is_latest(used, given.trips, container.name)
         and decision.bytes.value == used.bytes.value
         and (unnamed.trip.began <= used.trip.began
           or any time: Moment { used.has_row_at(time) and unnamed.trip.began <= time })
@@ -142,9 +138,9 @@ pub proof fn no_unnamed_trip_is_later(
 }
 
 // It makes no difference in what order the files are given, or how often.
-pub proof fn order_is_irrelevant(container: Container, given: [Recording], reordered: [Recording]) {
-  require every recording in given { reordered.has(recording) }
-  require every recording in reordered { given.has(recording) }
+pub proof fn order_is_irrelevant(container: Container, given: Downloads, reordered: Downloads) {
+  require every recording in given.trips { reordered.trips.has(recording) }
+  require every recording in reordered.trips { given.trips.has(recording) }
   claim status_of(decide(container, given)) == status_of(decide(container, reordered))
 }
 
@@ -175,7 +171,7 @@ spec fn has_a_period(recorded: [Row], container: Container) -> Bool {
 }
 
 // The paperwork never stops short. It shows the very period that the answer names.
-pub proof fn saved_trip_shows_its_release(container: Container, given: [Recording], saved: [u8]) {
+pub proof fn saved_trip_shows_its_release(container: Container, given: Downloads, saved: [u8]) {
   claim if decide(container, given) is some(decision)
       and decision.standing is :released(done)
       and is_enough_of(saved, decision.bytes.value, container) {

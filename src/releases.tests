@@ -17,7 +17,7 @@ fn passing() -> List<u8> { voyage(1, "A", 0, [cold, cold, cold, cold, cold]) }
 fn outcome(files: [List<u8>], loaded: Moment = time_at(0)) -> (Text, Standing)? {
   var given = List<Recording>()
   for index, file in files { given.append(recordings.in_file("{index}", file)) }
-  decision = try decide(Container { name: "A", loaded, schedules: [quick] }, given)
+  decision = try decide(Container { name: "A", loaded, schedules: [quick] }, Downloads(given))
   (decision.file_name, decision.standing)
 }
 
@@ -52,7 +52,7 @@ test "the longest copy is used, and then the first given" {
 test "a decision keeps the copy that was judged, even if its number is shared" {
   file = voyage(1, "B", 0, [cold]) + passing()[..256] + passing() + voyage(1, "A", -9, [warm])
   container = Container { name: "A", loaded: time_at(0), schedules: [quick] }
-  decision = decide(container, recordings.in_file("0", file)) else panic("A has a trip")
+  decision = decide(container, Downloads(recordings.in_file("0", file))) else panic("A has a trip")
   expect (decision.standing, decision.bytes.value) == (released(0), passing())
 }
 
