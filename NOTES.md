@@ -1,7 +1,8 @@
 # Notes
 
 ## Open questions
-None.
+- Can a logger date rows before their own trip's header? They count toward a period, but rule 14 looks for an overlap only after the header. So another logger's warm rows at those times don't hold the container.
+- Does a download end the logger's current block? If the logger goes on filling that page, tomorrow's copy doesn't begin with today's bytes, and a trip that was saved today fails tomorrow as a file that differs.
 
 ## Rules that must always hold
 1. No period qualifies if a required probe read above the limit during it, after calibration, by however little, or gave an uncalibrated reading of any value.

@@ -144,8 +144,8 @@ Besides what's marked above:
 - The report's lines for each cold period, for what came before the first and after the last, and for how far short a trip fell.
 - That a power cut during a period is given as a reason for its end, unless the power came back first.
 - That an extracted trip gets the same report word for word, and is never left half written, and that an existing file is refused.
-- In `release`'s answer: all that follows RELEASE, WAIT or HOLD, including the file, trip and dates. Also the totals, whether an unreleased container waits or is held, which period is due earliest, and who wins a tie.
+- In `release`'s answer: all that follows RELEASE, WAIT or HOLD, including the file, trip, dates and reason. Also the totals, whether an unreleased container waits or is held, which period is due earliest, and who wins a tie.
 - With `--out-dir`: that the folder is made only for a trip to save, that a file that should count as saved is accepted, and that a crash leaves no part of a trip under its name. Also that if one trip can't be saved, its container is named, the others are saved and the whole answer is printed.
 - Writing pages, the samples and the listings.
 
-The file is held in memory. A year of eight probes, read every minute, is a 10 MB file and is checked in under a second. `release` holds all its files, and takes about 4 seconds and 600 MB for 48 such containers, or a second more to save them. The checksums catch accidents, and not forgery.
+The file is held in memory. A year of eight probes, read every minute, is a 10 MB file and is checked in under a second. `release` holds all its files, and takes about 4 seconds and 600 MB for 48 such containers, a second more to save them, or two more if an earlier morning's copies are there. The checksums catch accidents, and not forgery.

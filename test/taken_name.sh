@@ -22,3 +22,12 @@ for dir in pipe folder link broken_link; do
 done
 
 test ! -e outside.fcl
+
+# Nor is an input read through a link that leads out of --out-dir, though its real path will do.
+mkdir papers
+ln -s ../cold.fcl papers/download.fcl
+code=0
+"$PROGRAM" release ship.txt papers/download.fcl --out-dir papers >answer 2>error || code=$?
+test "$code" = 2
+test ! -s answer
+"$PROGRAM" release ship.txt cold.fcl --out-dir papers >answer

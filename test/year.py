@@ -66,3 +66,10 @@ assert subprocess.check_output(release).splitlines() == [
     b" cold from 2027-04-11T00:01:00Z, completed 2027-10-28T00:01:00Z",
     b"1 released, 0 waiting, 0 held",
 ]
+
+# An earlier morning's copy counts as saved, and stays as it is.
+earlier = b"".join(pages[:-200])
+Path("papers").mkdir()
+Path("papers/YEAR0000001.fcl").write_bytes(earlier)
+run("release ship.txt year.fcl --out-dir papers")
+assert Path("papers/YEAR0000001.fcl").read_bytes() == earlier
