@@ -29,7 +29,7 @@ The last of those prints:
 
     DOES NOT QUALIFY: the longest cold period is 9d 23h, which is 4d 1h short
 
-A row of readings is *cold* if every required probe has a calibrated temperature at or below `--max-temp`, in degrees Celsius. `--max-gap` is the longest time allowed from one cold row to the next, so it has to be at least the logger's interval. It's refused unless it's shorter than `--duration`. A longer gap restarts the count, and so does one warm reading of a required probe, or one that `decode` shows as `uncalibrated`, whatever its value.
+A row of readings is *cold* if every required probe has a calibrated temperature at or below `--max-temp`, in degrees Celsius. `--max-gap` is the longest time allowed from one cold row to the next, so it has to be at least the logger's interval. It's refused unless it's shorter than `--duration`. A gap over the limit restarts the count, and so does one warm reading of a required probe, or one that `decode` shows as `uncalibrated`, whatever its value.
 
 `check` exits with 0 if the trip qualifies, and 1 if it doesn't. A trip with no intact header or a blank container gets no verdict, and `check` exits with 2. With `-h` or `--help` it checks nothing, and exits with 0. Every command exits with 2 if it can't use its options or files, and so do `check` and `release` if their output is lost. `trips` and `decode` exit with 101 if their output is lost, or quietly with 141 if its reader stops early.
 
