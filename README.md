@@ -131,9 +131,11 @@ No file can crash the code that decodes, lists, checks, reports or extracts it, 
 - They end where the system says that it has saved a file or taken the output. On some shared folders, saving could replace a file that another program creates at the same moment.
 - They're about what the intact pages say. Nobody can know whether a damaged block held a warm reading, so only `--max-gap` limits what one may hide.
 - They trust the logger's clock. A period that's dated in the future qualifies too.
-- They trust the logger not to give two trips in a row one number, or a probe one calibration number twice. If it does, damage can hide the change. For example, if the second trip's header is damaged, the first container can pass on the second's readings.
+- They trust the logger not to give two trips in a row one number, or a probe one calibration number twice. If it does, damage can hide the change. For example, if the second trip's header is damaged, the first container can pass on the second's readings. Two trips with one number can also be joined across a wholly damaged trip.
 - A logger is trusted not to date rows before their own header. If it does, they count, and an overlap at those times is missed.
 - A logger is trusted never to change a page once it's downloaded. If it goes on filling its last block, the earlier copy differs.
+- After a lost byte, or where a file cut within a page is joined to another, the rest reads as damage. A newer trip there is missed, and its pages are saved with the earlier one.
+- A lone carriage return doesn't end a list's line, so a comment can swallow a container.
 
 ## What's only tested
 Besides what's marked above:
