@@ -3,6 +3,7 @@ import server/scenarios {
   CommandResult, check_all_or_nothing, check_concurrent, main_host, read_file, read_file_bytes,
   run_command, write_file,
 }
+import ./calibration { Calibration }
 import ./fixtures { calibrated, cold, damaged_page, hourly, trip_bytes, voyage, warm }
 import ./packing { Reading }
 import ./pages { Header, Label }
@@ -243,6 +244,52 @@ test "a new probe that's silent until it's calibrated leaves only a gap" with sc
   })
 }
 
+test "a trip below zero qualifies across a power cut and a damaged page" with scenarios {
+  with_tool(() => {
+    start = trip_bytes(6, [
+      (0, :header(Header { container: "TEST0000006", cargo: "lemons" })),
+      (0, :calibration(1, Calibration { number: 1, gain: 10_050, offset_hundredths: 25 })),
+      (0, hourly([1, 0], [784, cold, 784, 0])),
+      (2, :power_cut),
+    ])
+    end = trip_bytes(6, [(3, hourly([1, 0], [784, 0, 784, 0])), (4, :probe_replaced(2))])
+    write_file("frost.fcl", start + damaged_page + end)
+    expect run_command("decode frost.fcl") == CommandResult {
+      stdout: """
+        trip 6: container TEST0000006, lemons
+        page 1    2027-01-02T00:00:00Z  trip began
+        page 2    2027-01-02T00:00:00Z  probe 1 calibrated: gain 1.0050, offset 0.25 C
+        page 3    2027-01-02T00:00:00Z   -1.92 uncalibrated
+        page 3    2027-01-02T01:00:00Z   -1.92 no-signal
+        page 4    2027-01-02T02:00:00Z  power cut
+        page 5    damaged: its checksum is wrong
+        page 6    2027-01-02T03:00:00Z   -1.92 no-signal
+        page 6    2027-01-02T04:00:00Z   -1.92 no-signal
+        page 7    2027-01-02T04:00:00Z  probe 2 replaced
+
+        """,
+    }
+
+    limits = "--probes 1 --max-temp -1.92 --duration 4h --max-gap 2h"
+    expect run_command("check frost.fcl {limits}") == CommandResult {
+      stdout: """
+        trip 6: container TEST0000006, lemons
+        required: probe 1 at or below -1.92 C for 4h, with no gap over 2h
+
+        cold from 2027-01-02T00:00:00Z to 2027-01-02T04:00:00Z (4h)
+          longest gap between cold readings: 2h
+          meanwhile, the power was cut at 2027-01-02T02:00:00Z
+          meanwhile, page 5 is damaged
+        count stopped:
+          the power was cut at 2027-01-02T02:00:00Z
+
+        QUALIFIES: cold from 2027-01-02T00:00:00Z to 2027-01-02T04:00:00Z (4h)
+
+        """,
+    }
+  })
+}
+
 test "a wide gap limit doesn't forgive the sample's uncalibrated readings" with scenarios {
   with_tool(() => {
     expect check_with(4, "2h", "5h") == CommandResult {
@@ -433,6 +480,22 @@ test "extracting doesn't overwrite a file, not even its input" with scenarios {
   })
 }
 
+test "a file of two samples still has both after check refuses to overwrite it" with scenarios {
+  with_tool(() => {
+    expect run_command("sample --scenario damaged --scenario cold --out two.fcl")
+      == CommandResult {}
+    expect run_command("check two.fcl --trip 1 {citrus} --out two.fcl")
+      == refusal(`"two.fcl": it already exists`)
+    expect run_command("trips two.fcl") == CommandResult {
+      stdout: """
+        trip 1: container DEMU0000001, oranges, 388 rows from 2027-01-01T00:00:00Z to 2027-01-17T03:00:00Z
+        trip 5: container DEMU0000005, oranges, 388 rows from 2027-03-22T00:00:00Z to 2027-04-07T15:00:00Z, 1 damaged page
+
+        """,
+    }
+  })
+}
+
 test "a crash never leaves part of an extracted trip" with scenarios {
   with_tool(() => check_all_or_nothing("extract all.fcl --trip 1 --out one.fcl"))
 }
@@ -547,6 +610,50 @@ test "a list that can't be used gets no answer" with scenarios {
     expect release_season(twice) == refusal("line 4 of the list: that container is already listed")
     expect release_season("# Empty") == refusal("the list has no container")
     expect run_command("release x all.fcl") == refusal(`"x": no such file or folder`)
+  })
+}
+
+test "a malformed line is reported before an earlier line's unknown treatment" with scenarios {
+  with_tool(() => {
+    list = """
+      container TEST0000001 slow 2027-01-02T00:00:00Z
+
+      # The malformed line is reported first.
+      schedule quick 1 1.115 3h 1h
+
+      """
+    expect release_season(list)
+      == refusal("line 4 of the list: expected a temperature in whole hundredths, such as 1.11")
+  })
+}
+
+test "release judges a trip whose number is shared, though extract can't choose it" with scenarios {
+  with_tool(() => {
+    write_file("shared.fcl", concat([
+      voyage(1, "TEST0000001", 0, List.filled(4, warm)),
+      voyage(2, "TEST0000002", 16, List.filled(2, cold)),
+      voyage(1, "TEST0000001", 32, List.filled(4, cold)),
+    ]))
+
+    expect run_command("extract shared.fcl --trip 1 --out one.fcl")
+      == refusal("the file has more than one trip 1")
+
+    list = """
+      \u{feff}  # Both schedules end together.
+      schedule quick 1 1.67 3h 1h
+      schedule quick 1 1.11 3h 1h
+      container TEST0000001 quick 2027-01-02T00:00:00Z
+      container TEST0000002 quick 2027-01-02T00:00:00Z
+
+      """
+    write_file("ship.txt", list)
+    stdout = """
+      TEST0000001 RELEASE: shared.fcl trip 1, 1.67 C for 3h, cold from 2027-01-03T08:00:00Z, completed 2027-01-03T11:00:00Z
+      TEST0000002 WAIT: shared.fcl trip 2, 1.67 C for 3h, cold from 2027-01-02T16:00:00Z, due 2027-01-02T19:00:00Z
+      1 released, 1 waiting, 0 held
+
+      """
+    expect run_command("release ship.txt shared.fcl") == CommandResult { exit_code: 1, stdout }
   })
 }
 
