@@ -1,4 +1,5 @@
 import ./fixtures { calibrated, hourly, trip_bytes }
+import ./logger_files { LoggerFile }
 import ./packing { Reading }
 import ./pages { Header }
 import ./periods { Limits }
@@ -141,10 +142,8 @@ fn expect_the_models_line(legs: [Leg], hours: [Hour], loaded: Int) {
     .filled_by(legs.size, at => model_trip(legs[at], hours, at))
     .sorted_by(trip => trip.leg.file)
   files = [0, 1, 2].map(file => {
-    recordings.in_file(
-      "{file}",
-      trips.filter(trip => trip.leg.file == file).flat_map(trip => trip.bytes),
-    )
+    bytes = trips.filter(trip => trip.leg.file == file).flat_map(trip => trip.bytes)
+    recordings.in_file("{file}", LoggerFile(bytes))
   })
 
   containers =

@@ -9,7 +9,8 @@ import io
 import system
 import ./calibration { Celsius }
 import ./listing
-import ./pages { Page }
+import ./logger_files { LoggerFile }
+import ./pages
 import ./periods { Limits }
 import ./reasons { Evidence }
 import ./recordings { Downloads, Recording }

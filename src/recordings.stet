@@ -2,6 +2,7 @@
 must not panic
 
 import ./trips { Trip }
+import ./logger_files { LoggerFile }
 import ./names
 import ./pages
 import ./rows
@@ -18,27 +19,25 @@ pub type Recording {
   claim @container_key == key_of(@trip)
   claim @latest_row == rows.latest_time(pages.decode_file(@bytes.value))
 
-pub fn in_file(file_name: Str, file: [u8]) -> List<Recording> {
-  spec expected = trips.split(pages.decode_file(file))
+pub fn in_file(file_name: Str, file: LoggerFile) -> List<Recording> {
+  spec expected = trips.split(pages.decode_file(file.bytes))
   claim result.size == expected.size and every at, recording in result {
     recording.file_name == file_name
       and recording.trip == expected[at]
-      and recording.bytes.value == expected[at].bytes_in(file)
+      and recording.bytes.value == expected[at].bytes_in(file.bytes)
       and recording.precedes_unnamed == (at + 1 < expected.size and not expected[at + 1].is_named())
   }
 
-  decoded = pages.decode_file(file)
-  found = trips.split(decoded)
   var recordings = List<Recording>()
-  for at, trip in found {
-    proof trips.extraction_keeps_the_pages(trip, file)
+  for at, trip in file.trips {
+    proof trips.extraction_keeps_the_pages(trip, file.bytes)
     recordings.push(Recording {
       file_name,
       trip,
       container_key: key_of(trip),
-      bytes: Frozen.of(copy trip.bytes_in(file)),
-      latest_row: rows.latest_time(trip.pages_in(decoded)),
-      precedes_unnamed: found.get(at + 1) is some(next) and not next.is_named(),
+      bytes: Frozen.of(copy trip.bytes_in(file.bytes)),
+      latest_row: rows.latest_time(trip.pages_in(file.pages)),
+      precedes_unnamed: file.trips.get(at + 1) is some(next) and not next.is_named(),
     })
   }
 

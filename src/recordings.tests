@@ -11,7 +11,8 @@ fn event(trip: u16, unix_seconds: u32) -> List<u8> {
 }
 
 fn latest_numbers(file: [u8], container: Str) -> List<u16> {
-  latest_copies(of_container(in_file("a", file), container)).map(recording => recording.trip.number)
+  latest_copies(of_container(in_file("a", LoggerFile(file)), container))
+    .map(recording => recording.trip.number)
 }
 
 test "the latest trip goes by its header's time, and not by its number, place or last page" {
@@ -31,5 +32,6 @@ test "a container's name has to match, but for spaces and case" {
 test "only the trip directly before an unnamed one is marked" {
   unnamed = each(event(3, 0), header(3, "", 0), header(3, "  ", 0))
   file = header(1, "A", 0) + header(2, " B", 0) + unnamed + header(4, "C", 0)
-  expect in_file("a", file).map(found => found.precedes_unnamed) == [false, true, false, false]
+  expect in_file("a", LoggerFile(file)).map(found => found.precedes_unnamed)
+    == [false, true, false, false]
 }

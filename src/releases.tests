@@ -1,4 +1,5 @@
 import ./fixtures { calibrated, cold, damaged_page, hourly, trip_bytes, voyage, warm }
+import ./logger_files { LoggerFile }
 import ./periods { Limits }
 
 const quick = Limits { probes: [1], max_temperature: 1.11, duration: 3h, max_gap: 1h }
@@ -16,7 +17,10 @@ fn passing() -> List<u8> { voyage(1, "A", 0, [cold, cold, cold, cold, cold]) }
 // Container A's standing, and the file that it's from. The files are named "0", "1" and so on.
 fn outcome(files: [List<u8>], loaded: Moment = time_at(0)) -> (Text, Standing)? {
   var given = List<Recording>()
-  for index, file in files { given.append(recordings.in_file("{index}", file)) }
+  for index, file in files {
+    given.append(recordings.in_file("{index}", LoggerFile(file)))
+  }
+
   decision = try decide(Container { name: "A", loaded, schedules: [quick] }, Downloads(given))
   (decision.file_name, decision.standing)
 }
@@ -52,7 +56,8 @@ test "the longest copy is used, and then the first given" {
 test "a decision keeps the copy that was judged, even if its number is shared" {
   file = voyage(1, "B", 0, [cold]) + passing()[..256] + passing() + voyage(1, "A", -9, [warm])
   container = Container { name: "A", loaded: time_at(0), schedules: [quick] }
-  decision = decide(container, Downloads(recordings.in_file("0", file))) else panic("A has a trip")
+  decision = decide(container, Downloads(recordings.in_file("0", LoggerFile(file))))
+    else panic("A has a trip")
   expect (decision.standing, decision.bytes.value) == (released(0), passing())
 }
 

@@ -1,29 +1,20 @@
 // Reads the files that the command line names.
 part of main
 
-const no_intact_page: LogLine = "this isn't a logger file, or all of it is damaged"
+data NoIntactPage {}
 
-type LoggerFile { bytes: List<u8>, pages: List<Page>, trips: List<Trip> }
-  claim @pages == pages.decode_file(@bytes) and @trips == trips.split(@pages)
+NoIntactPage is Shown {
+  fn text(self) -> LogLine { "this isn't a logger file, or all of it is damaged" }
+}
 
 fn load(file: cli.File) -> LoggerFile {
   claim never panics
-  claim if succeeds {
-    any io.read(path, _) returned read_bytes { path == file.path() and read_bytes == result.bytes }
-  }
+  claim if succeeds { was_read(file, result.bytes) }
+  claim if fails { io.read failed _ or had_no_trip(file) }
 
-  claim if fails {
-    io.read failed _ or any io.read(path, _) returned read_bytes {
-      path == file.path() and trips.split(pages.decode_file(read_bytes)).is_empty()
-    }
-  }
-
-  bytes = io.read(file.path())
-  decoded = pages.decode_file(bytes)
-  found = trips.split(decoded)
-  if found.is_empty() { fail error.other(no_intact_page) }
-
-  LoggerFile { bytes, pages: decoded, trips: found }
+  loaded = LoggerFile(io.read(file.path()))
+  if loaded.trips.is_empty() { fail NoIntactPage {} }
+  loaded
 }
 
 fn read_recordings(files: [cli.File]) -> Downloads {
@@ -39,16 +30,16 @@ fn read_recordings(files: [cli.File]) -> Downloads {
   }
 
   claim if fails {
-    io.read failed _ or any recordings.in_file(_, _) returned found { found.is_empty() }
+    io.read failed _ or any file in files { had_no_trip(file) }
   }
 
   var given = List<Recording>()
   for at, file in files {
     invariant every done in files[..at] { has_trips_of(given, done) }
 
-    found = recordings.in_file(file.text(), io.read(file.path()))
-    if found.is_empty() { fail error.other("{file}: {no_intact_page}") }
-    given.append(found)
+    // There may be several files, so the refusal says which it is.
+    loaded = load(file) catch NoIntactPage(problem) { fail error.other("{file}: {problem}") }
+    given.append(recordings.in_file(file.text(), loaded))
   }
 
   Downloads(given)

@@ -22,9 +22,15 @@ spec fn was_read(file: cli.File, contents: [u8]) -> Bool {
   any io.read(path, _) returned bytes { path == file.path() and bytes == contents }
 }
 
+spec fn had_no_trip(file: cli.File) -> Bool {
+  any io.read(path, _) returned bytes {
+    path == file.path() and trips.split(pages.decode_file(bytes)).is_empty()
+  }
+}
+
 spec fn has_trips_of(given: [Recording], file: cli.File) -> Bool {
   any io.read(path, _) returned bytes {
-    found = recordings.in_file(file.text(), bytes)
+    found = recordings.in_file(file.text(), LoggerFile(bytes))
     path == file.path()
       and not found.is_empty()
       and every recording in found { given.has(recording) }
@@ -33,7 +39,7 @@ spec fn has_trips_of(given: [Recording], file: cli.File) -> Bool {
 
 spec fn is_from(recording: Recording, file: cli.File) -> Bool {
   any io.read(path, _) returned bytes {
-    path == file.path() and recordings.in_file(file.text(), bytes).has(recording)
+    path == file.path() and recordings.in_file(file.text(), LoggerFile(bytes)).has(recording)
   }
 }
 
