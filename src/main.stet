@@ -37,9 +37,9 @@ fn run(command: Command) -> u8 {
     match command {
       :sample(options) => path == options.out.path()
       :check(file, options) =>
-        options.out is some(out) and path == out.path() and was_read_from(file, options.trip, saved)
+        options.out is some(out) and path == out.path() and was_extracted(saved, file, options.trip)
       :extract(file, options) =>
-        path == options.out.path() and was_read_from(file, options.trip, saved)
+        path == options.out.path() and was_extracted(saved, file, options.trip)
       :release(list, files, options) =>
         options.out_dir is some(folder) and is_released_trip(path, saved, folder, list, files)
       :trips(_) | :decode(_, _) => false
@@ -76,42 +76,24 @@ fn run(command: Command) -> u8 {
 }
 
 fn main() -> u8 {
-  // `check` exits with 0 only if the named file's bytes qualify, and with 1 only if they don't.
   claim cli.read<Command> failed _ or any cli.read<Command>(_, _, _, _, _) returned asked {
-    if asked is :check(file, options) and result != 2 {
-      result <= 1 and any io.read(path, _) returned bytes {
-        path == file.path() and options.verdict_on(bytes) == (result == 0)
-      }
-    }
-  }
+    match asked {
+      // A verdict is never withheld, unless something couldn't be read or written.
+      :check(file, options) if result == 2 =>
+        io.read failed _ or could_not_write() or had_verdict(file, options, none)
 
-  // Nothing is printed before or after a verdict's report.
-  claim cli.read<Command> failed _ or any cli.read<Command>(_, _, _, _, _) returned asked {
-    if asked is :check(_, _) and result != 2 {
-      any report.lines(_, _, _) returned lines { was_delivered(lines) }
-    }
-  }
+      // `check` exits with 0 only if the named file's bytes qualify, and with 1 only if they don't.
+      // Nothing is printed before or after the report.
+      :check(file, options) => result <= 1
+        and had_verdict(file, options, result == 0)
+        and any report.lines(_, _, _) returned lines { was_delivered(lines) }
 
-  // A verdict is never withheld, unless something couldn't be read or written.
-  claim cli.read<Command> failed _ or any cli.read<Command>(_, _, _, _, _) returned asked {
-    if asked is :check(file, options) and result == 2 {
-      io.read failed _ or could_not_write() or any io.read(path, _) returned bytes {
-        path == file.path() and options.verdict_on(bytes) is none
-      }
-    }
-  }
-
-  // `release` exits with 0 only if every container is released, and with 1 only if one isn't.
-  claim cli.read<Command> failed _ or any cli.read<Command>(_, _, _, _, _) returned asked {
-    if asked is :release(list, files, _) and result != 2 {
-      result <= 1 and was_answered(list, files, result == 0)
-    }
-  }
-
-  // With --out-dir, either of those means that every released container's trip is there.
-  claim cli.read<Command> failed _ or any cli.read<Command>(_, _, _, _, _) returned asked {
-    if asked is :release(list, files, options) and options.out_dir is some(folder) and result != 2 {
-      has_every_released_trip(folder, list, files)
+      // `release` exits with 0 only if every container is released, and with 1 only if one isn't.
+      // With --out-dir, either of those means that every released container's trip is there.
+      :release(list, files, options) if result != 2 => result <= 1
+        and was_answered(list, files, result == 0)
+        and if options.out_dir is some(folder) { has_every_released_trip(folder, list, files) }
+      else => true
     }
   }
 

@@ -17,6 +17,25 @@ fn load(file: cli.File) -> LoggerFile {
   loaded
 }
 
+data Shipment { containers: List<Container>, downloads: Downloads }
+
+fn read_shipment(list: cli.File, files: [cli.File]) -> Shipment {
+  // The containers are those of this list, and the downloads those of these files.
+  claim if succeeds {
+    any shipments.parse(listed) returned containers {
+      was_read(list, listed) and identical(containers, result.containers)
+    }
+  }
+
+  claim if succeeds {
+    any read_recordings(from) returned downloads {
+      identical(from, files) and identical(downloads, result.downloads)
+    }
+  }
+
+  Shipment { containers: shipments.parse(io.read(list.path())), downloads: read_recordings(files) }
+}
+
 fn read_recordings(files: [cli.File]) -> Downloads {
   // No file is passed over, since it might hold a newer trip, and no trip comes from elsewhere.
   claim if succeeds {

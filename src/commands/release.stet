@@ -19,9 +19,8 @@ fn release(list: cli.File, files: [cli.File], options: ReleaseOptions) -> u8 {
       or io.write_stdout failed _
   }
 
-  containers = shipments.parse(io.read(list.path()))
-  given = read_recordings(files)
-  decisions = containers.map(container => releases.decide(container, given))
+  Shipment { containers, downloads } = read_shipment(list, files)
+  decisions = containers.map(container => releases.decide(container, downloads))
   are_saved = if options.out_dir is some(folder) {
     save_released(folder, containers, decisions)
   } else {

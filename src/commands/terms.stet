@@ -28,6 +28,12 @@ spec fn had_no_trip(file: cli.File) -> Bool {
   }
 }
 
+spec fn had_verdict(file: cli.File, options: CheckOptions, verdict: Bool?) -> Bool {
+  any io.read(path, _) returned bytes {
+    path == file.path() and options.verdict_on(bytes) == verdict
+  }
+}
+
 spec fn has_trips_of(given: [Recording], file: cli.File) -> Bool {
   any io.read(path, _) returned bytes {
     found = recordings.in_file(file.text(), LoggerFile(bytes))
@@ -45,35 +51,32 @@ spec fn is_from(recording: Recording, file: cli.File) -> Bool {
 
 // What was printed.
 
-// Whether just these lines reached standard output. What's only been buffered may yet be lost.
-spec fn was_delivered(lines: [Text]) -> Bool {
-  io.printed() == text_of(lines) and Console.print never called and Stdout.write never called
+// Whether just these bytes reached standard output. What's only been buffered may yet be lost.
+spec fn was_printed(output: [u8]) -> Bool {
+  io.printed() == output and Console.print never called and Stdout.write never called
 }
 
+spec fn was_delivered(lines: [Text]) -> Bool { was_printed(text_of(lines)) }
 spec fn text_of(lines: [Text]) -> [u8] { lines.flat_map(line => "{line}\n".bytes) }
 
 // Whether just the answer for this list and these files reached standard output.
 spec fn was_answered(list: cli.File, files: [cli.File], are_all_released: Bool) -> Bool {
-  any shipments.parse(listed) returned containers {
-    was_read(list, listed) and any read_recordings(from) returned given {
-      identical(from, files) and any answer.lines(shown, decisions) returned lines {
-        shown == containers
-          and decisions == containers.map(container => releases.decide(container, given))
-          and are_all_released
-            == decisions.all(decision => decision?.standing is some(:released(_)))
-          and io.printed() == as_typed(lines)
-          and Console.print never called
-          and Stdout.write never called
-      }
+  last read_shipment(list, files) returned shipment
+    and any answer.lines(shown, decisions) returned lines {
+      shown == shipment.containers
+        and decisions
+          == shipment.containers.map(container => releases.decide(container, shipment.downloads))
+        and are_all_released == decisions.all(decision => decision?.standing is some(:released(_)))
+        and was_printed(as_typed(lines))
     }
-  }
 }
 
 spec fn could_not_write() -> Bool { io.save_new failed _ or io.write_stdout failed _ }
 
 // What was saved.
 
-spec fn was_read_from(file: cli.File, trip: u16?, saved: [u8]) -> Bool {
+// Whether these are the chosen trip's bytes, as they were read from the file.
+spec fn was_extracted(saved: [u8], file: cli.File, trip: u16?) -> Bool {
   any io.read(path, _) returned bytes { path == file.path() and is_extract_of(saved, bytes, trip) }
 }
 
@@ -106,12 +109,8 @@ spec fn has_if_released(folder: cli.File, container: Container, decision: Decisi
 }
 
 spec fn has_every_released_trip(folder: cli.File, list: cli.File, files: [cli.File]) -> Bool {
-  any shipments.parse(listed) returned containers {
-    was_read(list, listed) and any read_recordings(from) returned given {
-      identical(from, files) and every container in containers {
-        has_if_released(folder, container, releases.decide(container, given))
-      }
-    }
+  last read_shipment(list, files) returned shipment and every container in shipment.containers {
+    has_if_released(folder, container, releases.decide(container, shipment.downloads))
   }
 }
 
@@ -123,14 +122,10 @@ spec fn is_released_trip(
   list: cli.File,
   files: [cli.File],
 ) -> Bool {
-  any shipments.parse(listed) returned containers {
-    was_read(list, listed) and any read_recordings(from) returned given {
-      identical(from, files) and any container in containers {
-        is_path_for(path, folder, container.name)
-          and releases.decide(container, given) is some(decision)
-          and decision.standing is :released(_)
-          and decision.bytes.value == bytes
-      }
-    }
+  last read_shipment(list, files) returned shipment and any container in shipment.containers {
+    is_path_for(path, folder, container.name)
+      and releases.decide(container, shipment.downloads) is some(decision)
+      and decision.standing is :released(_)
+      and decision.bytes.value == bytes
   }
 }
