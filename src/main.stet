@@ -28,6 +28,7 @@ import ./answer
 claim never uses files except [io.read, io.stat, io.save_new, io.make_folders, io.sync_parent]
 
 const not_qualified_code: u8 = 1
+const not_all_released_code: u8 = 1  // A container is waiting or held.
 const error_code: u8 = 2
 
 fn run(command: Command) -> u8 {
