@@ -6,11 +6,11 @@ import ../pages { Header }
 
 // Checks a sample trip against the citrus limits, with one piece of them changed.
 fn check_with(trip: Int, usual: Str, changed: Str) -> CommandResult {
-  run_command("check all.fcl --trip {trip} {citrus.replace(usual, changed)}")
+  run_command("check season.fcl --trip {trip} {citrus.replace(usual, changed)}")
 }
 
 fn restart_reasons(trip: Int) -> Text {
-  outcome = run_command("check all.fcl --trip {trip} {citrus}")
+  outcome = run_command("check season.fcl --trip {trip} {citrus}")
   expect outcome.exit_code == 1
   rest = outcome.stdout.cut_text("count restarted:\n").1 else panic("the count didn't restart")
   rest.cut_text("\ncold from").0.lines().map(line => line.trim()).join("\n")
@@ -282,7 +282,7 @@ test "a doubtful limit is refused, and never rounded or guessed" with scenarios 
 
 test "a trip with a repeated block gets no verdict" with scenarios {
   with_tool(() => {
-    start = bytes_of("all.fcl")[..9 * 128]
+    start = bytes_of("season.fcl")[..9 * 128]
     write_file("twice.fcl", start + start.last_items(128))
     expect run_command("check twice.fcl {citrus}") == refusal(
       "the trip's times can't be trusted: a reading at 2027-01-01T04:00:00Z"
@@ -327,7 +327,7 @@ test "a trip whose container is blank gets no verdict, but can be extracted" wit
 
 test "a lost header costs just its own trip's verdict, cold or warm" with scenarios {
   with_tool(() => {
-    whole = bytes_of("all.fcl")
+    whole = bytes_of("season.fcl")
     lost = trips.split(pages.decode_file(whole))[each(0..5)]
     header = each(List.filled(128, u8(0)), List<u8>())
     at = lost.first_page * 128

@@ -4,9 +4,9 @@ import server/scenarios {
 
 test "a trip that's in doubt is neither checked nor extracted" with scenarios {
   with_tool(() => {
-    write_file("twice.fcl", bytes_of("all.fcl") + bytes_of("all.fcl"))
+    write_file("twice.fcl", bytes_of("season.fcl") + bytes_of("season.fcl"))
     for command in ["extract", "check {citrus}"] {
-      expect run_command("{command} all.fcl --out one.fcl")
+      expect run_command("{command} season.fcl --out one.fcl")
         == refusal("the file has several trips, so choose one with --trip")
       expect run_command("{command} twice.fcl --trip 1 --out one.fcl")
         == refusal("the file has more than one trip 1")
@@ -18,7 +18,7 @@ test "a trip that's in doubt is neither checked nor extracted" with scenarios {
 
 test "the extracted trips add up to the file, even if it's cut short" with scenarios {
   with_tool(() => {
-    whole = bytes_of("all.fcl")
+    whole = bytes_of("season.fcl")
     write_file("cut.fcl", whole[..whole.size - 5])
     var joined = List<u8>()
     for trip in 1..=5 {
@@ -34,7 +34,7 @@ test "the extracted trips add up to the file, even if it's cut short" with scena
 test "a trip that check extracts gets the same report from its own file" with scenarios {
   with_tool(() => {
     for trip in 1..=5 {
-      original = run_command("check all.fcl --trip {trip} {citrus} --out {trip}.fcl")
+      original = run_command("check season.fcl --trip {trip} {citrus} --out {trip}.fcl")
       expect original.exit_code == if trip == 1 { 0 } else { 1 }
       expect run_command("check {trip}.fcl {citrus}") == original
     }
@@ -43,13 +43,13 @@ test "a trip that check extracts gets the same report from its own file" with sc
 
 test "extracting doesn't overwrite a file, not even its input" with scenarios {
   with_tool(() => {
-    before = bytes_of("all.fcl")
+    before = bytes_of("season.fcl")
     for command in ["extract", "check {citrus}"] {
-      expect run_command("{command} all.fcl --trip 1 --out all.fcl")
-        == refusal(`"all.fcl": it already exists`)
+      expect run_command("{command} season.fcl --trip 1 --out season.fcl")
+        == refusal(`"season.fcl": it already exists`)
     }
 
-    expect bytes_of("all.fcl") == before
+    expect bytes_of("season.fcl") == before
   })
 }
 
@@ -70,18 +70,18 @@ test "a file of two samples still has both after check refuses to overwrite it" 
 }
 
 test "a crash never leaves part of an extracted trip" with scenarios {
-  with_tool(() => check_all_or_nothing("extract all.fcl --trip 1 --out one.fcl"))
+  with_tool(() => check_all_or_nothing("extract season.fcl --trip 1 --out one.fcl"))
 }
 
 test "nor does a crash while a trip is checked and extracted" with scenarios {
-  with_tool(() => check_all_or_nothing("check all.fcl --trip 1 {citrus} --out one.fcl"))
+  with_tool(() => check_all_or_nothing("check season.fcl --trip 1 {citrus} --out one.fcl"))
 }
 
 test "two extractions to one name act as if one ran after the other" with scenarios {
   with_tool(
     () => check_concurrent(
-      "extract all.fcl --trip 1 --out one.fcl",
-      "extract all.fcl --trip 2 --out one.fcl",
+      "extract season.fcl --trip 1 --out one.fcl",
+      "extract season.fcl --trip 2 --out one.fcl",
     )
   )
 }

@@ -2,7 +2,7 @@ import server/scenarios { CommandResult, read_file, run_command }
 
 test "sample writes every trip, or just the chosen ones" with scenarios {
   with_tool(() => {
-    expect trip_numbers("all.fcl") == [1, 2, 3, 4, 5]
+    expect trip_numbers("season.fcl") == [1, 2, 3, 4, 5]
     expect run_command("sample --scenario power-cut --scenario cold --out two.fcl")
       == CommandResult {}
     expect trip_numbers("two.fcl") == [1, 3]

@@ -20,32 +20,32 @@ fn with_vessel(scene: fn()) {
 
       """
     write_file("ship.txt", list)
-    write_file("season.fcl", bytes_of("all.fcl"))
+    write_file("season.fcl", bytes_of("season.fcl"))
     scene()
   })
 }
 
-const release_to_papers = "release yard.txt a.fcl --out-dir papers"
+const release_to_papers = "release ship.txt a.fcl --out-dir papers"
 
 fn passing(name: Label) -> List<u8> { voyage(3, name, 0, [cold, cold, cold, cold]) }
 fn two_more_rows() -> List<u8> { trip_bytes(3, [(4, hourly([1], [cold, cold]))]) }
 
-// yard.txt lists these containers, and a.fcl has a trip 3 for each that releases it.
+// ship.txt lists these containers, and a.fcl has a trip 3 for each that releases it.
 fn with_released(names: [Label], scene: fn()) {
   with_tool(() => {
     listed = names.map(name => "container {name} quick 2027-01-02T00:00:00Z\n")
-    write_file("yard.txt", "schedule quick 1 1.11 3h 1h\n" + listed.join(""))
+    write_file("ship.txt", "schedule quick 1 1.11 3h 1h\n" + listed.join(""))
     write_file("a.fcl", names.flat_map(name => passing(name)))
     scene()
   })
 }
 
-// The whole answer for yard.txt and a.fcl, with the reason that each of these trips wasn't saved.
+// The whole answer for ship.txt and a.fcl, with the reason that each of these trips wasn't saved.
 fn unsaved(reasons: [(Str, Str)]) -> CommandResult {
   lines = reasons.map(((name, reason)) => "coldcheck: {name}'s trip can't be saved: {reason}\n")
   CommandResult {
     exit_code: 2,
-    stdout: run_command("release yard.txt a.fcl").stdout,
+    stdout: run_command("release ship.txt a.fcl").stdout,
     stderr: lines.join(""),
   }
 }
@@ -127,7 +127,7 @@ test "the judged copy is saved, though its number is shared and another can't be
       "b.fcl",
       passing("TEST0000003") + voyage(4, "TEST0000004", 0, [cold, cold, cold, cold]) + longest,
     )
-    expect run_command("release yard.txt a.fcl b.fcl --out-dir papers") == CommandResult {
+    expect run_command("release ship.txt a.fcl b.fcl --out-dir papers") == CommandResult {
       exit_code: 2,
       stdout: """
         ../TEST1 RELEASE: a.fcl trip 1, 1.11 C for 3h, cold from 2027-01-02T00:00:00Z, completed 2027-01-02T03:00:00Z
@@ -161,7 +161,7 @@ test "any other name is refused before the folder is made" with scenarios {
 test "if nothing is released, no folder is made and no name matters" with scenarios {
   with_released(["A", "B.1", "C.1"], () => {
     write_file("a.fcl", voyage(1, "A", 0, [warm]) + voyage(2, "B.1", 0, [cold]))
-    expect run_command(release_to_papers) == run_command("release yard.txt a.fcl")
+    expect run_command(release_to_papers) == run_command("release ship.txt a.fcl")
     expect not is_folder("papers")
   })
 }
@@ -178,7 +178,7 @@ test "each container is named if the folder can't be made" with scenarios {
 test "a trip that's already there counts as saved, even on a full disk" with scenarios {
   with_released(["A", "B"], () => {
     write_file("papers/A.fcl", passing("A"))
-    usual = run_command("release yard.txt a.fcl")
+    usual = run_command("release ship.txt a.fcl")
     expect run_command(release_to_papers) == usual
     expect bytes_of("papers/A.fcl") + bytes_of("papers/B.fcl") == bytes_of("a.fcl")
 
@@ -198,7 +198,7 @@ test "an earlier morning's copy counts as saved while it shows the period" with 
       1 released, 0 waiting, 0 held
 
       """
-    expect run_command("release yard.txt today.fcl --out-dir papers") == CommandResult { stdout }
+    expect run_command("release ship.txt today.fcl --out-dir papers") == CommandResult { stdout }
 
     write_file(
       "later.txt",
@@ -221,7 +221,7 @@ test "any file counts as saved just if it begins the trip and releases it alone"
 
     loaded = each(0..3)
     write_file(
-      "yard.txt",
+      "ship.txt",
       "schedule quick 1 1.11 3h 1h\ncontainer A quick 2027-01-02T0{loaded}:00:00Z",
     )
 
@@ -229,11 +229,11 @@ test "any file counts as saved just if it begins the trip and releases it alone"
     page_count = each(0..=8)
     kept = concat([trip[..page_count * 128], each("", "FL1", "x")])
     write_file("papers/A.fcl", kept)
-    releases_alone = run_command("release yard.txt papers/A.fcl").exit_code == 0
+    releases_alone = run_command("release ship.txt papers/A.fcl").exit_code == 0
     expect releases_alone == (page_count - 2 >= loaded + 4)
 
     expected = if trip.starts_with(kept) and releases_alone {
-      run_command("release yard.txt a.fcl")
+      run_command("release ship.txt a.fcl")
     } else {
       unsaved([("A", a_differs)])
     }
@@ -272,7 +272,7 @@ test "a saved trip stays if its container is later held" with scenarios {
   with_released(["A"], () => {
     expect run_command(release_to_papers).exit_code == 0
     write_file("a.fcl", passing("A") + voyage(4, "A", 9, [warm]))
-    expect run_command(release_to_papers) == run_command("release yard.txt a.fcl")
+    expect run_command(release_to_papers) == run_command("release ship.txt a.fcl")
     expect bytes_of("papers/A.fcl") == passing("A")
   })
 }
@@ -284,6 +284,6 @@ test "a crash never leaves part of a released trip, and the next run saves it" w
 test "two releases to one folder act as if one ran after the other" with scenarios {
   with_released(["A"], () => {
     write_file("b.fcl", passing("A") + each(List<u8>(), two_more_rows()))
-    check_concurrent(release_to_papers, "release yard.txt b.fcl --out-dir papers")
+    check_concurrent(release_to_papers, "release ship.txt b.fcl --out-dir papers")
   })
 }

@@ -2,7 +2,7 @@ import server/scenarios { CommandResult, run_command }
 
 test "trips lists each trip, with its damage" with scenarios {
   with_tool(() => {
-    listed = run_command("trips all.fcl").stdout
+    listed = run_command("trips season.fcl").stdout
     expect listed.lines().size == 5
     expect listed.lines()[4]
       == "trip 5: container DEMU0000005, oranges, 388 rows"
@@ -12,8 +12,8 @@ test "trips lists each trip, with its damage" with scenarios {
 
 test "decode prints calibrated temperatures, for one trip or all" with scenarios {
   with_tool(() => {
-    singly = [1, 2, 3, 4, 5].map(trip => run_command("decode all.fcl --trip {trip}").stdout)
+    singly = [1, 2, 3, 4, 5].map(trip => run_command("decode season.fcl --trip {trip}").stdout)
     expect singly[0].lines()[5] == "page 5    2027-01-01T00:00:00Z    3.92   4.27   4.03"
-    expect run_command("decode all.fcl") == CommandResult { stdout: singly.join("") }
+    expect run_command("decode season.fcl") == CommandResult { stdout: singly.join("") }
   })
 }
