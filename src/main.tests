@@ -1,5 +1,6 @@
 // What the tests in commands/ share. They run the real main on a simulated machine.
 import server/scenarios { CommandResult, main_host, read_file_bytes, run_command, write_file }
+import ./pages { Label }
 
 const citrus = "--probes 1,2,3 --max-temp 1.11 --duration 14d --max-gap 2h"
 const gap_too_long = "the gap must be shorter than the duration"
@@ -21,7 +22,7 @@ fn with_list(list: Str, scene: fn()) {
 }
 
 // A list whose containers need three cold hours, and were loaded at this hour of 2027-01-02.
-fn quick_list(names: [pages.Label], loaded: Int = 0) -> Text {
+fn quick_list(names: [Label], loaded: Int = 0) -> Text {
   time = "2027-01-02T{loaded.zero_pad(2)}:00:00Z"
   "schedule quick 1 1.11 3h 1h\n" + names.map(name => "container {name} quick {time}\n").join("")
 }
@@ -37,4 +38,3 @@ fn trip_numbers(name: Str) -> List<u16> {
 }
 
 fn is_folder(path: Str) -> Bool { main_host().edit_disk(disk => disk.is_folder(path)) }
-fn file_count() -> Int { main_host().edit_disk(disk => disk.files.size) }

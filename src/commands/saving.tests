@@ -6,35 +6,28 @@ import ../fixtures { cold, damaged_page, hourly, trip_bytes, voyage, warm }
 import ../pages { Label }
 
 // Of the sample's containers, this releases 2 and 5, has 3 wait and holds 4.
-fn with_vessel(scene: fn()) {
-  with_tool(() => {
-    list = """
-      schedule citrus 1,2,3 1.11 14d 2h
-      schedule citrus 1,2,3 1.67 16d 2h
-      schedule loose 1,2,3 1.11 14d 1d
-      schedule grapes 1,2,3 0.00 10d 2h
-      container DEMU0000002 citrus 2027-01-21T00:00:00Z
-      container DEMU0000003 citrus 2027-02-10T00:00:00Z
-      container DEMU0000004 grapes 2027-03-02T00:00:00Z
-      container DEMU0000005 loose 2027-03-23T00:00:00Z
+const vessel_list = """
+  schedule citrus 1,2,3 1.11 14d 2h
+  schedule citrus 1,2,3 1.67 16d 2h
+  schedule loose 1,2,3 1.11 14d 1d
+  schedule grapes 1,2,3 0.00 10d 2h
+  container DEMU0000002 citrus 2027-01-21T00:00:00Z
+  container DEMU0000003 citrus 2027-02-10T00:00:00Z
+  container DEMU0000004 grapes 2027-03-02T00:00:00Z
+  container DEMU0000005 loose 2027-03-23T00:00:00Z
 
-      """
-    write_file("ship.txt", list)
-    write_file("season.fcl", bytes_of("season.fcl"))
-    scene()
-  })
-}
+  """
 
 const release_to_papers = "release ship.txt a.fcl --out-dir papers"
+const bad_name = "its name may have only ASCII letters, digits, - and _"
 
+fn file_count() -> Int { main_host().edit_disk(disk => disk.files.size) }
 fn passing(name: Label) -> List<u8> { voyage(3, name, 0, [cold, cold, cold, cold]) }
 fn two_more_rows() -> List<u8> { trip_bytes(3, [(4, hourly([1], [cold, cold]))]) }
 
 // ship.txt lists these containers, and a.fcl has a trip 3 for each that releases it.
 fn with_released(names: [Label], scene: fn()) {
-  with_tool(() => {
-    listed = names.map(name => "container {name} quick 2027-01-02T00:00:00Z\n")
-    write_file("ship.txt", "schedule quick 1 1.11 3h 1h\n" + listed.join(""))
+  with_list(quick_list(names), () => {
     write_file("a.fcl", names.flat_map(name => passing(name)))
     scene()
   })
@@ -50,12 +43,12 @@ fn unsaved(reasons: [(Str, Str)]) -> CommandResult {
   }
 }
 
-const bad_name = "its name may have only ASCII letters, digits, - and _"
-
-const a_differs = `"papers/A.fcl" already exists and differs, and no file is ever overwritten`
+fn differs(name: Str) -> Text {
+  "\"papers/{name}.fcl\" already exists and differs, and no file is ever overwritten"
+}
 
 test "release saves just the released trips, as extract would" with scenarios {
-  with_vessel(() => {
+  with_list(vessel_list, () => {
     stdout = """
       DEMU0000002 RELEASE: season.fcl trip 2, 1.67 C for 16d, cold from 2027-01-21T04:00:00Z, completed 2027-02-06T04:00:00Z
       DEMU0000003 WAIT: season.fcl trip 3, 1.11 C for 14d, cold from 2027-02-16T11:00:00Z, due 2027-03-02T11:00:00Z
@@ -83,7 +76,7 @@ test "release saves just the released trips, as extract would" with scenarios {
 }
 
 test "the importer can release a container from its saved trip" with scenarios {
-  with_vessel(() => {
+  with_list(vessel_list, () => {
     expect run_command("release ship.txt season.fcl --out-dir papers/voyage7").exit_code == 1
     write_file(
       "again.txt",
@@ -101,7 +94,7 @@ test "the importer can release a container from its saved trip" with scenarios {
 }
 
 test "a release that's refused makes no file or folder" with scenarios {
-  with_vessel(() => {
+  with_list(vessel_list, () => {
     before = file_count()
     mistakes = [
       "notes.txt season.fcl --out-dir papers",
@@ -200,12 +193,9 @@ test "an earlier morning's copy counts as saved while it shows the period" with 
       """
     expect run_command("release ship.txt today.fcl --out-dir papers") == CommandResult { stdout }
 
-    write_file(
-      "later.txt",
-      "schedule quick 1 1.11 3h 1h\ncontainer TEST0000001 quick 2027-01-02T01:00:00Z\n",
-    )
+    write_file("later.txt", quick_list(["TEST0000001"], loaded: 1))
     expect run_command("release later.txt today.fcl --out-dir papers") == CommandResult {
-      ..refusal("TEST0000001's trip can't be saved: {a_differs.replace("A", "TEST0000001")}"),
+      ..refusal("TEST0000001's trip can't be saved: {differs("TEST0000001")}"),
       stdout: stdout.replace("T00:", "T01:").replace("T03:", "T04:"),
     }
 
@@ -220,10 +210,7 @@ test "any file counts as saved just if it begins the trip and releases it alone"
     write_file("a.fcl", trip)
 
     loaded = each(0..3)
-    write_file(
-      "ship.txt",
-      "schedule quick 1 1.11 3h 1h\ncontainer A quick 2027-01-02T0{loaded}:00:00Z",
-    )
+    write_file("ship.txt", quick_list(["A"], loaded))
 
     // After the header and the calibration, each page has one row. "FL1" is how the next begins.
     page_count = each(0..=8)
@@ -235,7 +222,7 @@ test "any file counts as saved just if it begins the trip and releases it alone"
     expected = if trip.starts_with(kept) and releases_alone {
       run_command("release ship.txt a.fcl")
     } else {
-      unsaved([("A", a_differs)])
+      unsaved([("A", differs("A"))])
     }
 
     expect run_command(release_to_papers) == expected
@@ -254,7 +241,7 @@ test "a file that differs is kept, even if it's a longer copy of the trip" with 
       List<u8>(),
     )
     write_file("papers/A.fcl", kept)
-    expect run_command(release_to_papers) == unsaved([("A", a_differs)])
+    expect run_command(release_to_papers) == unsaved([("A", differs("A"))])
     expect (bytes_of("papers/A.fcl"), bytes_of("papers/B.fcl")) == (kept, passing("B"))
   })
 }
