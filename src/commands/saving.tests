@@ -246,12 +246,26 @@ test "a file that differs is kept, even if it's a longer copy of the trip" with 
   })
 }
 
-test "two containers never share a file on a disk that ignores case" with scenarios {
+test "a list is refused if its names would share a file on a disk that ignores case"
+    with scenarios {
   with_released(["a", "A"], () => {
     main_host().edit_disk(disk => { disk.ignores_case = true })
     expect run_command(release_to_papers)
       == refusal("line 3 of the list: that container is already listed")
     expect not is_folder("papers")
+  })
+}
+
+test "two trips never share a file on a disk that ignores case" with scenarios {
+  with_released(["a"], () => {
+    main_host().edit_disk(disk => { disk.ignores_case = true })
+    expect run_command(release_to_papers).exit_code == 0
+
+    // One list can't have both spellings, so the other comes with the next shipment.
+    write_file("ship.txt", quick_list(["A"]))
+    write_file("a.fcl", passing("A"))
+    expect run_command(release_to_papers) == unsaved([("A", differs("A"))])
+    expect bytes_of("papers/a.fcl") == passing("a")
   })
 }
 
