@@ -7,7 +7,7 @@ import ./shipments { Container }
 import ./treatments { Count }
 import ./wording { span, timestamp }
 
-pub fn lines(containers: [Container], decisions: [Decision?]) -> List<Text> {
+pub fn lines(containers: [Container], decisions: [Decision]) -> List<Text> {
   proved require decisions.size == containers.size
   claim result.size == containers.size + 1
   claim every at, container in containers { announces(result[at], container.name, decisions[at]) }
@@ -16,28 +16,32 @@ pub fn lines(containers: [Container], decisions: [Decision?]) -> List<Text> {
     + [totals(decisions)]
 }
 
-spec fn announces(text: Str, name: Str, decision: Decision?) -> Bool {
-  match releases.status_of(decision) {
+spec fn announces(text: Str, name: Str, decision: Decision) -> Bool {
+  match decision.status() {
     :released => text.starts_with("{name} RELEASE: ")
     :waiting => text.starts_with("{name} WAIT: ")
     :held => text.starts_with("{name} HOLD: ")
   }
 }
 
-fn line(name: Str, decision: Decision?) -> Text {
+fn line(name: Str, decision: Decision) -> Text {
   claim announces(result, name, decision)
 
-  found = decision else return "{name} HOLD: no trip found"
-  source = "{on_one_line(found.file_name)} trip {found.trip}"
-  match found.standing {
+  source = match decision.judged {
+    some(judged) => "{on_one_line(judged.file_name)} trip {judged.trip.number}, "
+    none => ""
+  }
+
+  match decision.standing {
     :released(done) =>
-      "{name} RELEASE: {source}, {describe(done.count)}, completed {timestamp(done.time)}"
-    :waiting(count) => "{name} WAIT: {source}, {describe(count)}, due {due_time(count)}"
-    :held(hold) => "{name} HOLD: {source}, {reason(hold)}"
+      "{name} RELEASE: {source}{describe(done.count)}, completed {timestamp(done.time)}"
+    :waiting(count) => "{name} WAIT: {source}{describe(count)}, due {due_time(count)}"
+    :held(hold) => "{name} HOLD: {source}{reason(hold)}"
   }
 }
 
 table reason(hold: Hold) -> Text {
+  :no_trip                  => "no trip found"
   :copy_differs             => "another copy differs"
   :followed_by_unnamed      => "followed by an unnamed trip"
   :untrusted                => "can't be trusted"
@@ -64,9 +68,9 @@ fn due_time(count: Count) -> Text {
   "{year + due / seconds_per_400_years * 400}{timestamp(like).trim_prefix("{year}")}"
 }
 
-fn totals(decisions: [Decision?]) -> Text {
-  released = decisions.count(decision => releases.status_of(decision) == :released)
-  waiting = decisions.count(decision => releases.status_of(decision) == :waiting)
-  held = decisions.count(decision => releases.status_of(decision) == :held)
+fn totals(decisions: [Decision]) -> Text {
+  released = decisions.count(decision => decision.status() == :released)
+  waiting = decisions.count(decision => decision.status() == :waiting)
+  held = decisions.count(decision => decision.status() == :held)
   "{released} released, {waiting} waiting, {held} held"
 }

@@ -1,4 +1,4 @@
-import ./fixtures { calibrated, hourly, trip_bytes }
+import ./fixtures { calibrated, cold, hourly, trip_bytes, voyage }
 import ./logger_files { LoggerFile }
 import ./packing { Reading }
 import ./pages { Header }
@@ -17,13 +17,8 @@ test due_after {
 }
 
 test "a file's name can't give a container a second line" {
-  decision = Decision {
-    file_name: "x\nA RELEASE: y",
-    trip: 1000,
-    bytes: Frozen.of([]),
-    standing: :held(:no_rows),
-  }
-
+  found = recordings.in_file("x\nA RELEASE: y", LoggerFile(voyage(1000, "A", 0, [cold])))
+  decision = Decision { judged: found[0], standing: :held(:no_rows) }
   expect line("A", decision) == `A HOLD: x\nA RELEASE: y trip 1000, no rows since loading`
   expect line("A", Decision { ..decision, standing: :held(:later_unnamed("z\nB")) })
     == `A HOLD: x\nA RELEASE: y trip 1000, z\nB has a later unnamed trip`
@@ -152,7 +147,7 @@ fn expect_the_models_line(legs: [Leg], hours: [Hour], loaded: Int) {
   expect line("A1", decision) == model_line(trips, loaded)
 
   reordered = releases.decide(containers[0], Downloads(files[2] + files[1] + files[0]))
-  expect releases.status_of(reordered) == releases.status_of(decision)
+  expect reordered.status() == decision.status()
 }
 
 test "any files get the model's line" (legs: Legs, hours: Hours, loaded: Few) {

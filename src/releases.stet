@@ -9,6 +9,7 @@ import ./treatments { Completion, Count, is_shown_by }
 import ./periods { Limits, is_in_order, qualifies }
 
 pub type Hold =
+  | no_trip
   | copy_differs
   | followed_by_unnamed
   | untrusted
@@ -19,39 +20,36 @@ pub type Hold =
 
 pub type Standing = released(Completion) | waiting(Count) | held(Hold)
 
-// `bytes` is the copy of the trip that was judged, which its file and number may not single out.
-pub data Decision { file_name: Text, trip: u16, bytes: Frozen<List<u8>>, standing: Standing }
+// `judged` is the copy of the container's latest trip that the standing is based on.
+pub data Decision { judged: Recording?, standing: Standing }
 
 pub type Status = released | waiting | held
 
-pub fn status_of(decision: Decision?) -> Status {
-  match decision?.standing {
-    some(:released(_)) => :released
-    some(:waiting(_)) => :waiting
-    some(:held(_)) | none => :held
+pub fn Decision.status(self) -> Status {
+  match @standing {
+    :released(_) => :released
+    :waiting(_) => :waiting
+    :held(_) => :held
   }
 }
 
-// Returns none if no trip names the container.
-pub fn decide(container: Container, given: Downloads) -> Decision? {
-  claim (result is none) == every recording in given.trips { not is_of(recording, container.name) }
-  claim if result is some(decision) {
-    any used in given.trips {
-      is_longest_copy(used, given.trips, container.name)
-        and decision.file_name == used.file_name
-        and decision.trip == used.trip.number
-        and decision.bytes.value == used.bytes.value
-        and if is_beyond_doubt(used, given.trips, container) {
-          decision.standing == judge(pages.decode_file(used.bytes.value), container)
-        } else {
-          decision.standing is :held(_)
-        }
-    }
+pub fn decide(container: Container, given: Downloads) -> Decision {
+  claim (result.standing is :held(:no_trip)) == (result.judged is none)
+  claim (result.standing is :held(:no_trip))
+    == every recording in given.trips { not is_of(recording, container.name) }
+  claim if result.judged is some(judged) {
+    is_longest_copy(judged, given.trips, container.name)
+      and if is_beyond_doubt(judged, given.trips, container) {
+        result.standing == judge(pages.decode_file(judged.bytes.value), container)
+      } else {
+        result.standing is :held(_)
+      }
   }
 
   own = recordings.of_container(given.trips, container.name)
   copies = recordings.latest_copies(own)
-  longest = try copies.max_by(recording => recording.bytes.size)
+  longest = copies.max_by(recording => recording.bytes.size)
+    else return Decision { judged: none, standing: :held(:no_trip) }
   by_itself = judge(pages.decode_file(longest.bytes.value), container)
   standing: Standing = if copies.any(other => not longest.bytes.starts_with(other.bytes.value)) {
     :held(:copy_differs)
@@ -67,41 +65,35 @@ pub fn decide(container: Container, given: Downloads) -> Decision? {
     by_itself
   }
 
-  Decision {
-    file_name: longest.file_name,
-    trip: longest.trip.number,
-    bytes: longest.bytes,
-    standing,
+  Decision { judged: longest, standing }
+}
+
+spec fn is_longest_copy(judged: Recording, given: [Recording], container: Str) -> Bool {
+  is_latest(judged, given, container) and every other in given {
+    if is_latest(other, given, container) { other.bytes.size <= judged.bytes.size }
   }
 }
 
-spec fn is_longest_copy(used: Recording, given: [Recording], container: Str) -> Bool {
-  is_latest(used, given, container) and every other in given {
-    if is_latest(other, given, container) { other.bytes.size <= used.bytes.size }
-  }
-}
-
-spec fn is_beyond_doubt(used: Recording, given: [Recording], container: Container) -> Bool {
+spec fn is_beyond_doubt(judged: Recording, given: [Recording], container: Container) -> Bool {
   every other in given {
     if is_latest(other, given, container.name) {
-      used.bytes.starts_with(other.bytes.value) and not other.precedes_unnamed
+      judged.bytes.starts_with(other.bytes.value) and not other.precedes_unnamed
     } else {
-      not (is_of(other, container.name) and other.overlaps(used, container.loaded))
-        and not other.is_unnamed_after(used)
+      not (is_of(other, container.name) and other.overlaps(judged, container.loaded))
+        and not other.is_unnamed_after(judged)
     }
   }
 }
 
 // No fruit is released on another container's readings, last voyage's or those of an empty box.
 pub proof fn release_needs_its_own_cold_period(container: Container, given: Downloads) {
-  claim if decide(container, given) is some(decision) and decision.standing is :released(done) {
+  spec decision = decide(container, given)
+  claim if decision.standing is :released(done) {
     container.schedules.has(done.count.schedule)
       and done.count.from >= container.loaded
-      and any used in given.trips {
-        is_latest(used, given.trips, container.name)
-          and decision.bytes.value == used.bytes.value
-          and is_shown_by(done, rows.calibrate(pages.decode_file(used.bytes.value)))
-      }
+      and decision.judged is some(judged)
+      and is_latest(judged, given.trips, container.name)
+      and is_shown_by(done, rows.calibrate(pages.decode_file(judged.bytes.value)))
   }
 }
 
@@ -117,9 +109,11 @@ pub proof fn no_logger_is_ignored(
   require is_latest(latest, given.trips, container.name)
   require given.trips.has(other), is_of(other, container.name), other.has_row_at(time)
   require time > latest.trip.began, time >= container.loaded
-  claim decide(container, given) is some(decision)
+
+  spec decision = decide(container, given)
+  claim decision.judged is some(judged)
     and (decision.standing is :held(_)
-      or (other.trip.began == latest.trip.began and decision.bytes.starts_with(other.bytes.value)))
+      or (other.trip.began == latest.trip.began and judged.bytes.starts_with(other.bytes.value)))
 }
 
 // A lost name can't pass off a past voyage as the latest. Unless the container is held, each
@@ -127,13 +121,13 @@ pub proof fn no_logger_is_ignored(
 // rows.
 pub proof fn no_unnamed_trip_is_later(container: Container, given: Downloads, unnamed: Recording) {
   require given.trips.has(unnamed), not unnamed.trip.is_named()
-  claim if decide(container, given) is some(decision) and decision.standing is not :held(_) {
-    any used in given.trips {
-      is_latest(used, given.trips, container.name)
-        and decision.bytes.value == used.bytes.value
-        and (unnamed.trip.began <= used.trip.began
-          or any time: Moment { used.has_row_at(time) and unnamed.trip.began <= time })
-    }
+
+  spec decision = decide(container, given)
+  claim if decision.standing is not :held(_) {
+    decision.judged is some(judged)
+      and is_latest(judged, given.trips, container.name)
+      and (unnamed.trip.began <= judged.trip.began
+        or any time: Moment { judged.has_row_at(time) and unnamed.trip.began <= time })
   }
 }
 
@@ -141,7 +135,7 @@ pub proof fn no_unnamed_trip_is_later(container: Container, given: Downloads, un
 pub proof fn order_is_irrelevant(container: Container, given: Downloads, reordered: Downloads) {
   require every recording in given.trips { reordered.trips.has(recording) }
   require every recording in reordered.trips { given.trips.has(recording) }
-  claim status_of(decide(container, given)) == status_of(decide(container, reordered))
+  claim decide(container, given).status() == decide(container, reordered).status()
 }
 
 // Whether a file that's already saved will do for the copy that released the container. It may be
@@ -172,19 +166,20 @@ spec fn has_a_period(recorded: [Row], container: Container) -> Bool {
 
 // The paperwork never stops short. It shows the very period that the answer names.
 pub proof fn saved_trip_shows_its_release(container: Container, given: Downloads, saved: [u8]) {
-  claim if decide(container, given) is some(decision)
+  spec decision = decide(container, given)
+  claim if decision.judged is some(judged)
       and decision.standing is :released(done)
-      and is_enough_of(saved, decision.bytes.value, container) {
+      and is_enough_of(saved, judged.bytes.value, container) {
     is_shown_by(done, rows.calibrate(pages.decode_file(saved)))
   }
 
-  if decide(container, given) is some(decision)
+  if decision.judged is some(judged)
       and decision.standing is :released(done)
-      and is_enough_of(saved, decision.bytes.value, container)
-      and saved != decision.bytes.value {
+      and is_enough_of(saved, judged.bytes.value, container)
+      and saved != judged.bytes.value {
     kept = rows.calibrate(pages.decode_file(saved))
-    rows.cutting_keeps_the_first_rows(saved, decision.bytes.value)
-    first_period_is_kept(done, kept, pages.decode_file(decision.bytes.value), container)
+    rows.cutting_keeps_the_first_rows(saved, judged.bytes.value)
+    first_period_is_kept(done, kept, pages.decode_file(judged.bytes.value), container)
   }
 }
 
@@ -204,6 +199,7 @@ proof fn first_period_is_kept(done: Completion, kept: [Row], trip: [Page], conta
 fn judge(trip: [Page], container: Container) -> Standing {
   spec all_rows = rows.calibrate(trip)
   spec is_trusted = is_in_order(all_rows) and not rows.reuses_a_calibration_number(trip)
+  claim result is not :held(:no_trip)
   claim (result is :held(:untrusted)) == not is_trusted
   claim if result is :released(done) {
     container.schedules.has(done.count.schedule)

@@ -21,8 +21,8 @@ fn outcome(files: [List<u8>], loaded: Moment = time_at(0)) -> (Text, Standing)? 
     given.append(recordings.in_file("{index}", LoggerFile(file)))
   }
 
-  decision = try decide(Container { name: "A", loaded, schedules: [quick] }, Downloads(given))
-  (decision.file_name, decision.standing)
+  decision = decide(Container { name: "A", loaded, schedules: [quick] }, Downloads(given))
+  ((try decision.judged).file_name, decision.standing)
 }
 
 test "rows count from the loading time on, with their earlier calibration" {
@@ -57,8 +57,8 @@ test "a decision keeps the copy that was judged, even if its number is shared" {
   file = voyage(1, "B", 0, [cold]) + passing()[..256] + passing() + voyage(1, "A", -9, [warm])
   container = Container { name: "A", loaded: time_at(0), schedules: [quick] }
   decision = decide(container, Downloads(recordings.in_file("0", LoggerFile(file))))
-    else panic("A has a trip")
-  expect (decision.standing, decision.bytes.value) == (released(0), passing())
+  judged = decision.judged else panic("A has a trip")
+  expect (decision.standing, judged.bytes.value) == (released(0), passing())
 }
 
 test "a copy differs even if it's only by damage" {

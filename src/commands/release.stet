@@ -29,7 +29,7 @@ fn release(list: cli.File, files: [cli.File], options: ReleaseOptions) -> u8 {
 
   io.write_stdout(as_typed(answer.lines(containers, decisions)))
   if not are_saved { return error_code }
-  if decisions.all(decision => releases.status_of(decision) == :released) { return 0 }
+  if decisions.all(decision => decision.status() == :released) { return 0 }
   not_all_released_code
 }
 

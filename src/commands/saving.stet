@@ -4,8 +4,12 @@ part of main
 const name_characters = ascii_set_where(c => c is 'A'..='Z' | 'a'..='z' | '0'..='9' | '-' | '_')
 
 // Returns false if a trip couldn't be saved, having said why and gone on to the others.
-fn save_released(folder: cli.File, containers: [Container], decisions: [Decision?]) -> Bool {
+fn save_released(folder: cli.File, containers: [Container], decisions: [Decision]) -> Bool {
   proved require decisions.size == containers.size
+  proved require every decision in decisions {
+    if decision.standing is :released(_) { decision.judged is not none }
+  }
+
   claim result == (save_trip never failed)
   claim if result {
     every at, container in containers { has_if_released(folder, container, decisions[at]) }
@@ -13,8 +17,8 @@ fn save_released(folder: cli.File, containers: [Container], decisions: [Decision
 
   var are_saved = true
   for at, container in containers {
-    if decisions[at] is some(decision) and decision.standing is :released(_) {
-      save_trip(folder, container, decision.bytes.value) catch e {
+    if decisions[at].standing is :released(_) and decisions[at].judged is some(judged) {
+      save_trip(folder, container, judged.bytes.value) catch e {
         reason = "{container.name}'s trip can't be saved: {e}"
         Log.line("coldcheck: {system.unquoted_line(reason)}")
         are_saved = false

@@ -66,7 +66,7 @@ spec fn was_answered(list: cli.File, files: [cli.File], are_all_released: Bool) 
       shown == shipment.containers
         and decisions
           == shipment.containers.map(container => releases.decide(container, shipment.downloads))
-        and are_all_released == decisions.all(decision => decision?.standing is some(:released(_)))
+        and are_all_released == decisions.all(decision => decision.standing is :released(_))
         and was_printed(as_typed(lines))
     }
 }
@@ -102,9 +102,9 @@ spec fn has_trip(folder: cli.File, container: Container, bytes: [u8]) -> Bool {
     }
 }
 
-spec fn has_if_released(folder: cli.File, container: Container, decision: Decision?) -> Bool {
-  if decision is some(made) and made.standing is :released(_) {
-    has_trip(folder, container, made.bytes.value)
+spec fn has_if_released(folder: cli.File, container: Container, decision: Decision) -> Bool {
+  if decision.standing is :released(_) {
+    decision.judged is some(judged) and has_trip(folder, container, judged.bytes.value)
   }
 }
 
@@ -123,9 +123,10 @@ spec fn is_released_trip(
   files: [cli.File],
 ) -> Bool {
   last read_shipment(list, files) returned shipment and any container in shipment.containers {
+    decision = releases.decide(container, shipment.downloads)
     is_path_for(path, folder, container.name)
-      and releases.decide(container, shipment.downloads) is some(decision)
       and decision.standing is :released(_)
-      and decision.bytes.value == bytes
+      and decision.judged is some(judged)
+      and judged.bytes.value == bytes
   }
 }
