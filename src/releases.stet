@@ -1,7 +1,7 @@
 // Decides whether a container is released, waiting or held.
 must not panic
 
-import ./pages { Page }
+import ./pages
 import ./recordings { Downloads, Recording, is_latest, is_of }
 import ./rows { Row }
 import ./shipments { Container }
@@ -33,6 +33,7 @@ pub fn Decision.status(self) -> Status {
   }
 }
 
+// The reasons to hold a container are tried in this order, and the first that applies is given.
 pub fn decide(container: Container, given: Downloads) -> Decision {
   claim (result.standing is :held(:no_trip)) == (result.judged is none)
   claim (result.standing is :held(:no_trip))
@@ -40,7 +41,7 @@ pub fn decide(container: Container, given: Downloads) -> Decision {
   claim if result.judged is some(judged) {
     is_longest_copy(judged, given.trips, container.name)
       and if is_beyond_doubt(judged, given.trips, container) {
-        result.standing == judge(pages.decode_file(judged.bytes.value), container)
+        follows_from(result.standing, judged.bytes.value, container)
       } else {
         result.standing is :held(_)
       }
@@ -48,24 +49,97 @@ pub fn decide(container: Container, given: Downloads) -> Decision {
 
   own = recordings.of_container(given.trips, container.name)
   copies = recordings.latest_copies(own)
-  longest = copies.max_by(recording => recording.bytes.size)
+  judged = copies.max_by(recording => recording.bytes.size)
     else return Decision { judged: none, standing: :held(:no_trip) }
-  by_itself = judge(pages.decode_file(longest.bytes.value), container)
-  standing: Standing = if copies.any(other => not longest.bytes.starts_with(other.bytes.value)) {
-    :held(:copy_differs)
-  } else if copies.any(other => other.precedes_unnamed) {
-    :held(:followed_by_unnamed)
-  } else if by_itself is :held(:untrusted) {
-    :held(:untrusted)
-  } else if own.any(other => other.overlaps(longest, container.loaded)) {
-    :held(:overlapped)
-  } else if given.unnamed.first_where(other => other.is_unnamed_after(longest)) is some(unnamed) {
-    :held(:later_unnamed(unnamed.file_name))
-  } else {
-    by_itself
+  if copies.any(other => not judged.bytes.starts_with(other.bytes.value)) {
+    return hold(judged, :copy_differs)
   }
 
-  Decision { judged: longest, standing }
+  if copies.any(other => other.precedes_unnamed) { return hold(judged, :followed_by_unnamed) }
+  recorded = trusted_rows(judged.bytes.value) else return hold(judged, :untrusted)
+  if own.any(other => other.overlaps(judged, container.loaded)) { return hold(judged, :overlapped) }
+  if given.unnamed.first_where(other => other.is_unnamed_after(judged)) is some(unnamed) {
+    return hold(judged, :later_unnamed(unnamed.file_name))
+  }
+
+  if recorded.all(row => row.time < container.loaded) { return hold(judged, :no_rows) }
+  standing = progress(recorded, container) else return hold(judged, :not_cold)
+  Decision { judged, standing }
+}
+
+fn hold(judged: Recording, reason: Hold) -> Decision {
+  Decision { judged, standing: :held(reason) }
+}
+
+// Returns none if `check` would refuse the trip's row order or its calibration numbers.
+fn trusted_rows(trip: [u8]) -> List<Row>? {
+  claim (result is not none) == is_trusted(trip)
+  claim if result is some(found) { found == rows_from(trip) }
+
+  decoded = pages.decode_file(trip)
+  rows.check_calibration_numbers(decoded) catch _ { return none }
+  recorded = rows.calibrate(decoded)
+  periods.check_order(recorded) catch _ { return none }
+  recorded
+}
+
+// Whether the rows since loading release the container or have it wait. It's none if neither.
+fn progress(recorded: [Row], container: Container) -> Standing? {
+  proved require is_in_order(recorded)
+  claim result is not some(:held(_))
+  claim if result is some(:released(done)) {
+    container.schedules.has(done.count.schedule)
+      and done.count.from >= container.loaded
+      and is_shown_by(done, recorded)
+  }
+
+  // Any period since loading releases the container, and none was completed earlier than it says.
+  claim every schedule in container.schedules {
+    every first: Int, last: Int {
+      if qualifies(recorded, first, last, schedule) and recorded[first].time >= container.loaded {
+        result is some(:released(done)) and done.time <= recorded[last].time
+      }
+    }
+  }
+
+  start = recorded.find_where(row => row.time >= container.loaded) else return none
+  counted = recorded[start..]
+
+  // Leaving out the earlier rows neither makes a period qualify nor stops one from doing so.
+  prove every first: Int, last: Int, limits: Limits {
+    if qualifies(counted, first, last, limits) {
+      qualifies(recorded, start + first, start + last, limits)
+    }
+  }
+
+  prove every first: Int, last: Int, limits: Limits {
+    if first >= start and qualifies(recorded, first, last, limits) {
+      qualifies(counted, first - start, last - start, limits)
+    }
+  }
+
+  if treatments.earliest_completed(counted, container.schedules) is some(done) {
+    return :released(done)
+  }
+
+  :waiting(try treatments.earliest_due(counted, container.schedules))
+}
+
+// The terms of those claims.
+
+spec fn rows_from(trip: [u8]) -> [Row] { rows.calibrate(pages.decode_file(trip)) }
+
+spec fn is_trusted(trip: [u8]) -> Bool {
+  is_in_order(rows_from(trip)) and not rows.reuses_a_calibration_number(pages.decode_file(trip))
+}
+
+// Whether this is the standing that the trip's own bytes give, apart from any other trip.
+spec fn follows_from(standing: Standing, trip: [u8], container: Container) -> Bool {
+  if not is_trusted(trip) { return standing is :held(:untrusted) }
+  match progress(rows_from(trip), container) {
+    some(reached) => standing == reached
+    none => standing is :held(:no_rows | :not_cold)
+  }
 }
 
 spec fn is_longest_copy(judged: Recording, given: [Recording], container: Str) -> Bool {
@@ -93,7 +167,7 @@ pub proof fn release_needs_its_own_cold_period(container: Container, given: Down
       and done.count.from >= container.loaded
       and decision.judged is some(judged)
       and is_latest(judged, given.trips, container.name)
-      and is_shown_by(done, rows.calibrate(pages.decode_file(judged.bytes.value)))
+      and is_shown_by(done, rows_from(judged.bytes.value))
   }
 }
 
@@ -136,6 +210,20 @@ pub proof fn order_is_irrelevant(container: Container, given: Downloads, reorder
   require every recording in given.trips { reordered.trips.has(recording) }
   require every recording in reordered.trips { given.trips.has(recording) }
   claim decide(container, given).status() == decide(container, reordered).status()
+
+  // Either both orders leave a doubt, or they judge copies that have the same bytes.
+  if decide(container, given).judged is some(one)
+      and decide(container, reordered).judged is some(other) {
+    prove is_longest_copy(one, reordered.trips, container.name)
+    prove is_longest_copy(other, given.trips, container.name)
+    prove if is_beyond_doubt(one, given.trips, container)
+        or is_beyond_doubt(other, reordered.trips, container) {
+      one.bytes.value == other.bytes.value
+    }
+
+    prove is_beyond_doubt(one, given.trips, container)
+      == is_beyond_doubt(other, reordered.trips, container)
+  }
 }
 
 // Whether a file that's already saved will do for the copy that released the container. It may be
@@ -144,16 +232,16 @@ pub fn can_stand_for(saved: [u8], judged: [u8], container: Container) -> Bool {
   claim if result { is_enough_of(saved, judged, container) }
 
   saved == judged
-    or (judged.starts_with(saved) and judge(pages.decode_file(saved), container) is :released(_))
+    or (judged.starts_with(saved)
+      and trusted_rows(saved) is some(recorded)
+      and progress(recorded, container) is some(:released(_)))
 }
 
 // Whether this is the judged copy, or a beginning of it that has a qualifying period since loading.
 pub spec fn is_enough_of(saved: [u8], judged: [u8], container: Container) -> Bool {
   opaque
 
-  saved == judged
-    or (judged.starts_with(saved)
-      and has_a_period(rows.calibrate(pages.decode_file(saved)), container))
+  saved == judged or (judged.starts_with(saved) and has_a_period(rows_from(saved), container))
 }
 
 spec fn has_a_period(recorded: [Row], container: Container) -> Bool {
@@ -170,78 +258,32 @@ pub proof fn saved_trip_shows_its_release(container: Container, given: Downloads
   claim if decision.judged is some(judged)
       and decision.standing is :released(done)
       and is_enough_of(saved, judged.bytes.value, container) {
-    is_shown_by(done, rows.calibrate(pages.decode_file(saved)))
+    is_shown_by(done, rows_from(saved))
   }
 
   if decision.judged is some(judged)
       and decision.standing is :released(done)
       and is_enough_of(saved, judged.bytes.value, container)
       and saved != judged.bytes.value {
-    kept = rows.calibrate(pages.decode_file(saved))
+    kept = rows_from(saved)
     rows.cutting_keeps_the_first_rows(saved, judged.bytes.value)
-    first_period_is_kept(done, kept, pages.decode_file(judged.bytes.value), container)
+    first_period_is_kept(done, kept, rows_from(judged.bytes.value), container)
   }
 }
 
 // If a trip's first rows have any period, they have the one that was completed earliest.
-proof fn first_period_is_kept(done: Completion, kept: [Row], trip: [Page], container: Container) {
-  require judge(trip, container) == :released(done)
-  require rows.begins_with(rows.calibrate(trip), kept), has_a_period(kept, container)
+proof fn first_period_is_kept(
+  done: Completion,
+  kept: [Row],
+  all_rows: [Row],
+  container: Container,
+) {
+  require is_in_order(all_rows), progress(all_rows, container) == :released(done)
+  require rows.begins_with(all_rows, kept), has_a_period(kept, container)
   claim is_shown_by(done, kept)
 
-  all_rows = rows.calibrate(trip)
   periods.later_rows_change_nothing(kept, all_rows)
 
   // The period that those rows have can't have been completed any earlier.
   prove done.time <= all_rows[kept.size - 1].time
-}
-
-fn judge(trip: [Page], container: Container) -> Standing {
-  spec all_rows = rows.calibrate(trip)
-  spec is_trusted = is_in_order(all_rows) and not rows.reuses_a_calibration_number(trip)
-  claim result is not :held(:no_trip)
-  claim (result is :held(:untrusted)) == not is_trusted
-  claim if result is :released(done) {
-    container.schedules.has(done.count.schedule)
-      and done.count.from >= container.loaded
-      and is_shown_by(done, all_rows)
-  }
-
-  // Any period since loading releases the container, and none was completed earlier than it says.
-  claim every schedule in container.schedules {
-    every first: Int, last: Int {
-      if is_trusted
-          and qualifies(all_rows, first, last, schedule)
-          and all_rows[first].time >= container.loaded {
-        result is :released(done) and done.time <= all_rows[last].time
-      }
-    }
-  }
-
-  recorded = rows.calibrate(trip)
-  rows.check_calibration_numbers(trip) catch _ { return :held(:untrusted) }
-  periods.check_order(recorded) catch _ { return :held(:untrusted) }
-
-  start = recorded.find_where(row => row.time >= container.loaded) else return :held(:no_rows)
-  counted = recorded[start..]
-
-  // Leaving out the earlier rows neither makes a period qualify nor stops one from doing so.
-  prove every first: Int, last: Int, limits: Limits {
-    if qualifies(counted, first, last, limits) {
-      qualifies(recorded, start + first, start + last, limits)
-    }
-  }
-
-  prove every first: Int, last: Int, limits: Limits {
-    if first >= start and qualifies(recorded, first, last, limits) {
-      qualifies(counted, first - start, last - start, limits)
-    }
-  }
-
-  if treatments.earliest_completed(counted, container.schedules) is some(done) {
-    return :released(done)
-  }
-
-  if treatments.earliest_due(counted, container.schedules) is some(count) { return :waiting(count) }
-  :held(:not_cold)
 }
