@@ -7,7 +7,9 @@ import cli
 import error
 import io
 import system
+import ./answer
 import ./calibration { Celsius }
+import ./limit_values { ProbeList, Span }
 import ./listing
 import ./logger_files { LoggerFile }
 import ./pages
@@ -18,11 +20,10 @@ import ./releases { Decision }
 import ./report
 import ./rows
 import ./samples { Scenario }
+import ./saved_copies
+import ./shipments { Container }
 import ./trips { Trip }
 import ./verdicts { is_extract_of, names_its_container, rows_of, trip_for, verdict_for }
-import ./limit_values { ProbeList, Span }
-import ./shipments { Container }
-import ./answer
 
 // No file is ever replaced or removed.
 claim never uses files except [io.read, io.stat, io.save_new, io.make_folders, io.sync_parent]

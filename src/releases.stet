@@ -72,7 +72,7 @@ fn hold(judged: Recording, reason: Hold) -> Decision {
 }
 
 // Returns none if `check` would refuse the trip's row order or its calibration numbers.
-fn trusted_rows(trip: [u8]) -> List<Row>? {
+pub fn trusted_rows(trip: [u8]) -> List<Row>? {
   claim (result is not none) == is_trusted(trip)
   claim if result is some(found) { found == rows_from(trip) }
 
@@ -84,7 +84,7 @@ fn trusted_rows(trip: [u8]) -> List<Row>? {
 }
 
 // Whether the rows since loading release the container or have it wait. It's none if neither.
-fn progress(recorded: [Row], container: Container) -> Standing? {
+pub fn progress(recorded: [Row], container: Container) -> Standing? {
   proved require is_in_order(recorded)
   claim result is not some(:held(_))
   claim if result is some(:released(done)) {
@@ -127,7 +127,7 @@ fn progress(recorded: [Row], container: Container) -> Standing? {
 
 // The terms of those claims.
 
-spec fn rows_from(trip: [u8]) -> [Row] { rows.calibrate(pages.decode_file(trip)) }
+pub spec fn rows_from(trip: [u8]) -> [Row] { rows.calibrate(pages.decode_file(trip)) }
 
 spec fn is_trusted(trip: [u8]) -> Bool {
   is_in_order(rows_from(trip)) and not rows.reuses_a_calibration_number(pages.decode_file(trip))
@@ -224,66 +224,4 @@ pub proof fn order_is_irrelevant(container: Container, given: Downloads, reorder
     prove is_beyond_doubt(one, given.trips, container)
       == is_beyond_doubt(other, reordered.trips, container)
   }
-}
-
-// Whether a file that's already saved will do for the copy that released the container. It may be
-// from an earlier morning, if that much of the trip releases the container by itself.
-pub fn can_stand_for(saved: [u8], judged: [u8], container: Container) -> Bool {
-  claim if result { is_enough_of(saved, judged, container) }
-
-  saved == judged
-    or (judged.starts_with(saved)
-      and trusted_rows(saved) is some(recorded)
-      and progress(recorded, container) is some(:released(_)))
-}
-
-// Whether this is the judged copy, or a beginning of it that has a qualifying period since loading.
-pub spec fn is_enough_of(saved: [u8], judged: [u8], container: Container) -> Bool {
-  opaque
-
-  saved == judged or (judged.starts_with(saved) and has_a_period(rows_from(saved), container))
-}
-
-spec fn has_a_period(recorded: [Row], container: Container) -> Bool {
-  any schedule in container.schedules {
-    any first: Int, last: Int {
-      qualifies(recorded, first, last, schedule) and recorded[first].time >= container.loaded
-    }
-  }
-}
-
-// The paperwork never stops short. It shows the very period that the answer names.
-pub proof fn saved_trip_shows_its_release(container: Container, given: Downloads, saved: [u8]) {
-  spec decision = decide(container, given)
-  claim if decision.judged is some(judged)
-      and decision.standing is :released(done)
-      and is_enough_of(saved, judged.bytes.value, container) {
-    is_shown_by(done, rows_from(saved))
-  }
-
-  if decision.judged is some(judged)
-      and decision.standing is :released(done)
-      and is_enough_of(saved, judged.bytes.value, container)
-      and saved != judged.bytes.value {
-    kept = rows_from(saved)
-    rows.cutting_keeps_the_first_rows(saved, judged.bytes.value)
-    first_period_is_kept(done, kept, rows_from(judged.bytes.value), container)
-  }
-}
-
-// If a trip's first rows have any period, they have the one that was completed earliest.
-proof fn first_period_is_kept(
-  done: Completion,
-  kept: [Row],
-  all_rows: [Row],
-  container: Container,
-) {
-  require is_in_order(all_rows), progress(all_rows, container) == :released(done)
-  require rows.begins_with(all_rows, kept), has_a_period(kept, container)
-  claim is_shown_by(done, kept)
-
-  periods.later_rows_change_nothing(kept, all_rows)
-
-  // The period that those rows have can't have been completed any earlier.
-  prove done.time <= all_rows[kept.size - 1].time
 }

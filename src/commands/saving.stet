@@ -59,5 +59,5 @@ fn already_holds(path: Path, bytes: [u8], container: Container) -> Bool {
   found = io.stat(path) else return false
   found.kind == :file
     and found.size <= bytes.size
-    and releases.can_stand_for(io.read(path), bytes, container)
+    and saved_copies.can_stand_for(io.read(path), bytes, container)
 }

@@ -98,7 +98,8 @@ spec fn has_trip(folder: cli.File, container: Container, bytes: [u8]) -> Bool {
     is_path_for(path, folder, container.name) and saved == bytes
   })
     or any io.read(path, _) returned found {
-      is_path_for(path, folder, container.name) and releases.is_enough_of(found, bytes, container)
+      is_path_for(path, folder, container.name)
+        and saved_copies.is_enough_of(found, bytes, container)
     }
 }
 
