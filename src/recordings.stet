@@ -1,4 +1,6 @@
-// Finds a container's latest trip among several files, which may each hold a copy of it.
+// Finds a container's latest trip among several files, which may each hold a copy of it. It also
+// finds the trips that put that one in doubt: an earlier trip of the container's that overlaps it,
+// and an unnamed trip that follows it or is dated later, and so might be the container's newest.
 must not panic
 
 import ./trips { Trip }
@@ -11,13 +13,13 @@ import ./rows
 pub type Recording {
   pub readonly file_name: Text,
   pub readonly trip: Trip,
-  pub readonly container_key: List<u8>?,
+  pub readonly name_key: List<u8>?,
   pub readonly bytes: Frozen<List<u8>>,
-  pub readonly latest_row: Moment?,
+  pub readonly latest_row_time: Moment?,
   pub readonly precedes_unnamed: Bool,
 }
-  claim @container_key == key_of(@trip)
-  claim @latest_row == rows.latest_time(pages.decode_file(@bytes.value))
+  claim @name_key == key_of(@trip)
+  claim @latest_row_time == rows.latest_time(pages.decode_file(@bytes.value))
 
 pub fn in_file(file_name: Str, file: LoggerFile) -> List<Recording> {
   spec expected = trips.split(pages.decode_file(file.bytes))
@@ -34,9 +36,9 @@ pub fn in_file(file_name: Str, file: LoggerFile) -> List<Recording> {
     recordings.push(Recording {
       file_name,
       trip,
-      container_key: key_of(trip),
+      name_key: key_of(trip),
       bytes: Frozen.of(copy trip.bytes_in(file.bytes)),
-      latest_row: rows.latest_time(trip.pages_in(file.pages)),
+      latest_row_time: rows.latest_time(trip.pages_in(file.pages)),
       precedes_unnamed: file.trips.get(at + 1) is some(next) and not next.is_named(),
     })
   }
@@ -46,24 +48,27 @@ pub fn in_file(file_name: Str, file: LoggerFile) -> List<Recording> {
 
 fn key_of(trip: Trip) -> List<u8>? { names.key((try trip.header).container) }
 
-// The trips of all the files, in the order given. The unnamed ones concern every container, so
-// they're picked out just once.
-pub type Downloads { pub readonly trips: List<Recording>, pub readonly unnamed: List<Recording> }
-  claim @unnamed == @trips.filter(recording => not recording.trip.is_named())
+// The recordings of all the files, in the order given. The unnamed ones concern every container,
+// so they're picked out just once.
+pub type Downloads {
+  pub readonly recordings: List<Recording>,
+  pub readonly unnamed: List<Recording>,
+}
+  claim @unnamed == @recordings.filter(recording => not recording.trip.is_named())
 
-pub fn Downloads.new(take given: List<Recording>) -> Downloads {
-  unnamed = given.filter(recording => not recording.trip.is_named())
-  Downloads { trips: given, unnamed }
+pub fn Downloads.new(take recordings: List<Recording>) -> Downloads {
+  unnamed = recordings.filter(recording => not recording.trip.is_named())
+  Downloads { recordings, unnamed }
 }
 
-pub fn of_container(given: [Recording], container: Str) -> List<Recording> {
-  claim every recording in result { given.has(recording) and is_of(recording, container) }
-  claim every recording in given {
-    if is_of(recording, container) { result.has(recording) }
+pub fn Downloads.recordings_of(self, name: Str) -> List<Recording> {
+  claim every recording in result { @recordings.has(recording) and is_of(recording, name) }
+  claim every recording in @recordings {
+    if is_of(recording, name) { result.has(recording) }
   }
 
-  key = names.key(container)
-  given.filter(recording => recording.container_key is some(found) and found == key)
+  key = names.key(name)
+  @recordings.filter(recording => recording.name_key is some(found) and found == key)
 }
 
 // The copies stay in the order that they were given.
@@ -90,7 +95,7 @@ pub fn Recording.overlaps(self, later: Recording, loaded: Moment) -> Bool {
       @has_row_at(time) and time > later.trip.began and time >= loaded
     })
 
-  @latest_row is some(time) and @trip.began < later.trip.began < time and time >= loaded
+  @latest_row_time is some(time) and @trip.began < later.trip.began < time and time >= loaded
 }
 
 // Whether this trip could be anyone's, and began after that one's header and all its rows.
@@ -101,19 +106,21 @@ pub fn Recording.is_unnamed_after(self, earlier: Recording) -> Bool {
     })
 
   @trip.began > earlier.trip.began
-    and not (earlier.latest_row is some(time) and time >= @trip.began)
+    and not (earlier.latest_row_time is some(time) and time >= @trip.began)
     and not @trip.is_named()
 }
 
 // Whether this is the container's own trip, and none of its others began later.
-pub spec fn is_latest(recording: Recording, given: [Recording], container: Str) -> Bool {
-  given.has(recording) and is_of(recording, container) and every other in given {
-    if is_of(other, container) { other.trip.began <= recording.trip.began }
-  }
+pub spec fn is_latest(recording: Recording, downloads: Downloads, name: Str) -> Bool {
+  downloads.recordings.has(recording)
+    and is_of(recording, name)
+    and every other in downloads.recordings {
+      if is_of(other, name) { other.trip.began <= recording.trip.began }
+    }
 }
 
-pub spec fn is_of(recording: Recording, container: Str) -> Bool {
-  recording.trip.header is some(header) and names.key(header.container) == names.key(container)
+pub spec fn is_of(recording: Recording, name: Str) -> Bool {
+  recording.trip.header is some(header) and names.key(header.container) == names.key(name)
 }
 
 pub spec fn Recording.has_row_at(self, time: Moment) -> Bool {

@@ -10,9 +10,9 @@ fn event(trip: u16, unix_seconds: u32) -> List<u8> {
   pages.encode(Record { trip, unix_seconds, body: :power_cut })
 }
 
-fn latest_numbers(file: [u8], container: Str) -> List<u16> {
-  latest_copies(of_container(in_file("a", LoggerFile(file)), container))
-    .map(recording => recording.trip.number)
+fn latest_numbers(file: [u8], name: Str) -> List<u16> {
+  downloads = Downloads(in_file("a", LoggerFile(file)))
+  latest_copies(downloads.recordings_of(name)).map(recording => recording.trip.number)
 }
 
 test "the latest trip goes by its header's time, and not by its number, place or last page" {

@@ -34,20 +34,20 @@ pub fn Decision.status(self) -> Status {
 }
 
 // The reasons to hold a container are tried in this order, and the first that applies is given.
-pub fn decide(container: Container, given: Downloads) -> Decision {
+pub fn decide(container: Container, downloads: Downloads) -> Decision {
   claim (result.standing is :held(:no_trip)) == (result.judged is none)
   claim (result.standing is :held(:no_trip))
-    == every recording in given.trips { not is_of(recording, container.name) }
+    == every recording in downloads.recordings { not is_of(recording, container.name) }
   claim if result.judged is some(judged) {
-    is_longest_copy(judged, given.trips, container.name)
-      and if is_beyond_doubt(judged, given.trips, container) {
+    is_longest_copy(judged, downloads, container.name)
+      and if is_beyond_doubt(judged, downloads, container) {
         follows_from(result.standing, judged.bytes.value, container)
       } else {
         result.standing is :held(_)
       }
   }
 
-  own = recordings.of_container(given.trips, container.name)
+  own = downloads.recordings_of(container.name)
   copies = recordings.latest_copies(own)
   judged = copies.max_by(recording => recording.bytes.size)
     else return Decision { judged: none, standing: :held(:no_trip) }
@@ -58,7 +58,7 @@ pub fn decide(container: Container, given: Downloads) -> Decision {
   if copies.any(other => other.precedes_unnamed) { return hold(judged, :followed_by_unnamed) }
   recorded = trusted_rows(judged.bytes.value) else return hold(judged, :untrusted)
   if own.any(other => other.overlaps(judged, container.loaded)) { return hold(judged, :overlapped) }
-  if given.unnamed.first_where(other => other.is_unnamed_after(judged)) is some(unnamed) {
+  if downloads.unnamed.first_where(other => other.is_unnamed_after(judged)) is some(unnamed) {
     return hold(judged, :later_unnamed(unnamed.file_name))
   }
 
@@ -142,15 +142,15 @@ spec fn follows_from(standing: Standing, trip: [u8], container: Container) -> Bo
   }
 }
 
-spec fn is_longest_copy(judged: Recording, given: [Recording], container: Str) -> Bool {
-  is_latest(judged, given, container) and every other in given {
-    if is_latest(other, given, container) { other.bytes.size <= judged.bytes.size }
+spec fn is_longest_copy(judged: Recording, downloads: Downloads, container: Str) -> Bool {
+  is_latest(judged, downloads, container) and every other in downloads.recordings {
+    if is_latest(other, downloads, container) { other.bytes.size <= judged.bytes.size }
   }
 }
 
-spec fn is_beyond_doubt(judged: Recording, given: [Recording], container: Container) -> Bool {
-  every other in given {
-    if is_latest(other, given, container.name) {
+spec fn is_beyond_doubt(judged: Recording, downloads: Downloads, container: Container) -> Bool {
+  every other in downloads.recordings {
+    if is_latest(other, downloads, container.name) {
       judged.bytes.starts_with(other.bytes.value) and not other.precedes_unnamed
     } else {
       not (is_of(other, container.name) and other.overlaps(judged, container.loaded))
@@ -160,13 +160,13 @@ spec fn is_beyond_doubt(judged: Recording, given: [Recording], container: Contai
 }
 
 // No fruit is released on another container's readings, last voyage's or those of an empty box.
-pub proof fn release_needs_its_own_cold_period(container: Container, given: Downloads) {
-  spec decision = decide(container, given)
+pub proof fn release_needs_its_own_cold_period(container: Container, downloads: Downloads) {
+  spec decision = decide(container, downloads)
   claim if decision.standing is :released(done) {
     container.schedules.has(done.count.schedule)
       and done.count.from >= container.loaded
       and decision.judged is some(judged)
-      and is_latest(judged, given.trips, container.name)
+      and is_latest(judged, downloads, container.name)
       and is_shown_by(done, rows_from(judged.bytes.value))
   }
 }
@@ -175,16 +175,16 @@ pub proof fn release_needs_its_own_cold_period(container: Container, given: Down
 // after its latest trip began, is in a copy of the trip that was judged.
 pub proof fn no_logger_is_ignored(
   container: Container,
-  given: Downloads,
+  downloads: Downloads,
   latest: Recording,
   other: Recording,
   time: Moment,
 ) {
-  require is_latest(latest, given.trips, container.name)
-  require given.trips.has(other), is_of(other, container.name), other.has_row_at(time)
+  require is_latest(latest, downloads, container.name)
+  require downloads.recordings.has(other), is_of(other, container.name), other.has_row_at(time)
   require time > latest.trip.began, time >= container.loaded
 
-  spec decision = decide(container, given)
+  spec decision = decide(container, downloads)
   claim decision.judged is some(judged)
     and (decision.standing is :held(_)
       or (other.trip.began == latest.trip.began and judged.bytes.starts_with(other.bytes.value)))
@@ -193,35 +193,38 @@ pub proof fn no_logger_is_ignored(
 // A lost name can't pass off a past voyage as the latest. Unless the container is held, each
 // unnamed trip, wherever it is, had begun by the time of the judged copy's header or one of its
 // rows.
-pub proof fn no_unnamed_trip_is_later(container: Container, given: Downloads, unnamed: Recording) {
-  require given.trips.has(unnamed), not unnamed.trip.is_named()
+pub proof fn no_unnamed_trip_is_later(
+  container: Container,
+  downloads: Downloads,
+  unnamed: Recording,
+) {
+  require downloads.recordings.has(unnamed), not unnamed.trip.is_named()
 
-  spec decision = decide(container, given)
+  spec decision = decide(container, downloads)
   claim if decision.standing is not :held(_) {
     decision.judged is some(judged)
-      and is_latest(judged, given.trips, container.name)
+      and is_latest(judged, downloads, container.name)
       and (unnamed.trip.began <= judged.trip.began
         or any time: Moment { judged.has_row_at(time) and unnamed.trip.began <= time })
   }
 }
 
 // It makes no difference in what order the files are given, or how often.
-pub proof fn order_is_irrelevant(container: Container, given: Downloads, reordered: Downloads) {
-  require every recording in given.trips { reordered.trips.has(recording) }
-  require every recording in reordered.trips { given.trips.has(recording) }
-  claim decide(container, given).status() == decide(container, reordered).status()
+pub proof fn order_is_irrelevant(container: Container, downloads: Downloads, reordered: Downloads) {
+  require every recording in downloads.recordings { reordered.recordings.has(recording) }
+  require every recording in reordered.recordings { downloads.recordings.has(recording) }
+  claim decide(container, downloads).status() == decide(container, reordered).status()
 
   // Either both orders leave a doubt, or they judge copies that have the same bytes.
-  if decide(container, given).judged is some(one)
+  if decide(container, downloads).judged is some(one)
       and decide(container, reordered).judged is some(other) {
-    prove is_longest_copy(one, reordered.trips, container.name)
-    prove is_longest_copy(other, given.trips, container.name)
-    prove if is_beyond_doubt(one, given.trips, container)
-        or is_beyond_doubt(other, reordered.trips, container) {
+    prove is_longest_copy(one, reordered, container.name)
+    prove is_longest_copy(other, downloads, container.name)
+    prove if is_beyond_doubt(one, downloads, container)
+        or is_beyond_doubt(other, reordered, container) {
       one.bytes.value == other.bytes.value
     }
 
-    prove is_beyond_doubt(one, given.trips, container)
-      == is_beyond_doubt(other, reordered.trips, container)
+    prove is_beyond_doubt(one, downloads, container) == is_beyond_doubt(other, reordered, container)
   }
 }

@@ -16,12 +16,12 @@ fn passing() -> List<u8> { voyage(1, "A", 0, [cold, cold, cold, cold, cold]) }
 
 // Container A's standing, and the file that it's from. The files are named "0", "1" and so on.
 fn outcome(files: [List<u8>], loaded: Moment = time_at(0)) -> (Text, Standing)? {
-  var given = List<Recording>()
+  var found = List<Recording>()
   for index, file in files {
-    given.append(recordings.in_file("{index}", LoggerFile(file)))
+    found.append(recordings.in_file("{index}", LoggerFile(file)))
   }
 
-  decision = decide(Container { name: "A", loaded, schedules: [quick] }, Downloads(given))
+  decision = decide(Container { name: "A", loaded, schedules: [quick] }, Downloads(found))
   ((try decision.judged).file_name, decision.standing)
 }
 

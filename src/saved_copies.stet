@@ -35,8 +35,8 @@ spec fn has_a_period(recorded: [Row], container: Container) -> Bool {
 }
 
 // The paperwork never stops short. It shows the very period that the answer names.
-pub proof fn saved_trip_shows_its_release(container: Container, given: Downloads, saved: [u8]) {
-  spec decision = decide(container, given)
+pub proof fn saved_trip_shows_its_release(container: Container, downloads: Downloads, saved: [u8]) {
+  spec decision = decide(container, downloads)
   claim if decision.judged is some(judged)
       and decision.standing is :released(done)
       and is_enough_of(saved, judged.bytes.value, container) {

@@ -28,22 +28,22 @@ fn read_shipment(list: cli.File, files: [cli.File]) -> Shipment {
   }
 
   claim if succeeds {
-    any read_recordings(from) returned downloads {
+    any read_downloads(from) returned downloads {
       identical(from, files) and identical(downloads, result.downloads)
     }
   }
 
-  Shipment { containers: shipments.parse(io.read(list.path())), downloads: read_recordings(files) }
+  Shipment { containers: shipments.parse(io.read(list.path())), downloads: read_downloads(files) }
 }
 
-fn read_recordings(files: [cli.File]) -> Downloads {
+fn read_downloads(files: [cli.File]) -> Downloads {
   // No file is passed over, since it might hold a newer trip, and no trip comes from elsewhere.
   claim if succeeds {
-    every file in files { has_trips_of(result.trips, file) }
+    every file in files { has_recordings_of(result.recordings, file) }
   }
 
   claim if succeeds {
-    every recording in result.trips {
+    every recording in result.recordings {
       any file in files { is_from(recording, file) }
     }
   }
@@ -52,14 +52,14 @@ fn read_recordings(files: [cli.File]) -> Downloads {
     io.read failed _ or any file in files { had_no_trip(file) }
   }
 
-  var given = List<Recording>()
+  var found = List<Recording>()
   for at, file in files {
-    invariant every done in files[..at] { has_trips_of(given, done) }
+    invariant every done in files[..at] { has_recordings_of(found, done) }
 
     // There may be several files, so the refusal says which it is.
     loaded = load(file) catch NoIntactPage(problem) { fail error.other("{file}: {problem}") }
-    given.append(recordings.in_file(file.text(), loaded))
+    found.append(recordings.in_file(file.text(), loaded))
   }
 
-  Downloads(given)
+  Downloads(found)
 }

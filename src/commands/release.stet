@@ -15,7 +15,7 @@ fn release(list: cli.File, files: [cli.File], options: ReleaseOptions) -> u8 {
   claim if fails {
     io.read failed _
       or shipments.parse failed _
-      or read_recordings failed _
+      or read_downloads failed _
       or io.write_stdout failed _
   }
 

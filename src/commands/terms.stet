@@ -34,12 +34,12 @@ spec fn had_verdict(file: cli.File, options: CheckOptions, verdict: Bool?) -> Bo
   }
 }
 
-spec fn has_trips_of(given: [Recording], file: cli.File) -> Bool {
+spec fn has_recordings_of(found: [Recording], file: cli.File) -> Bool {
   any io.read(path, _) returned bytes {
-    found = recordings.in_file(file.text(), LoggerFile(bytes))
+    expected = recordings.in_file(file.text(), LoggerFile(bytes))
     path == file.path()
-      and not found.is_empty()
-      and every recording in found { given.has(recording) }
+      and not expected.is_empty()
+      and every recording in expected { found.has(recording) }
   }
 }
 
