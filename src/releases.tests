@@ -1,4 +1,4 @@
-import ./fixtures { calibrated, cold, damaged_page, hourly, trip_bytes, voyage, warm }
+import ./fixtures { calibrated, cold, damaged_bytes, hourly, trip_bytes, voyage, warm }
 import ./logger_files { LoggerFile }
 import ./periods { Limits }
 
@@ -62,7 +62,7 @@ test "a decision keeps the copy that was judged, even if its number is shared" {
 }
 
 test "a copy differs even if it's only by damage" {
-  other = each(voyage(1, "A", 0, [warm]), passing()[..128] + damaged_page)
+  other = each(voyage(1, "A", 0, [warm]), passing()[..128] + damaged_bytes)
   expect outcome([passing(), passing(), other]) == ("0", :held(:copy_differs))
 }
 

@@ -1,8 +1,6 @@
 import server/scenarios { CommandResult, read_file_bytes, run_command, write_file }
-import ../calibration { Calibration }
-import ../fixtures { calibrated, cold, damaged_page, hourly, trip_bytes, voyage }
+import ../fixtures { calibrated, cold, damaged_bytes, header, hourly, trip_bytes, voyage }
 import ../packing { Reading }
-import ../pages { Header }
 
 // Checks a sample trip against the citrus limits, with one piece of them changed.
 fn check_with(trip: Int, usual: Str, changed: Str) -> CommandResult {
@@ -19,7 +17,7 @@ fn restart_reasons(trip: Int) -> Text {
 // Four cold hours. Halfway, probe 2 is replaced, and gives this reading before it's calibrated.
 fn probe_swap(trip: u16, reading: Reading) -> List<u8> {
   trip_bytes(trip, [
-    (0, :header(Header { container: "TEST000000{trip}", cargo: "lemons" })),
+    (0, header("TEST000000{trip}")),
     (0, calibrated(1, 1)),
     (0, calibrated(2, 2)),
     (0, hourly([1, 2], [1040, 1040, 1040, 1040])),
@@ -188,13 +186,13 @@ test "a new probe that's silent until it's calibrated leaves only a gap" with sc
 test "a trip below zero qualifies across a power cut and a damaged page" with scenarios {
   with_tool(() => {
     start = trip_bytes(6, [
-      (0, :header(Header { container: "TEST0000006", cargo: "lemons" })),
-      (0, :calibration(1, Calibration { number: 1, gain: 10_050, offset_hundredths: 25 })),
+      (0, header("TEST0000006")),
+      (0, calibrated(1, 1, offset: 25, gain: 10_050)),
       (0, hourly([1, 0], [784, cold, 784, 0])),
       (2, :power_cut),
     ])
     end = trip_bytes(6, [(3, hourly([1, 0], [784, 0, 784, 0])), (4, :probe_replaced(2))])
-    write_file("frost.fcl", start + damaged_page + end)
+    write_file("frost.fcl", start + damaged_bytes + end)
     expect run_command("decode frost.fcl") == CommandResult {
       stdout: """
         trip 6: container TEST0000006, lemons
@@ -312,7 +310,7 @@ test "a trip whose header is damaged gets no verdict, but can be extracted" with
 test "a trip whose container is blank gets no verdict, but can be extracted" with scenarios {
   with_tool(() => {
     write_file("blank.fcl", trip_bytes(1, [
-      (0, :header(Header { container: " ".repeat(each(0, 2, 32)), cargo: "lemons" })),
+      (0, header(" ".repeat(each(0, 2, 32)))),
       (0, calibrated(1, 1)),
       (0, hourly([1], List.filled(4, 1040))),
     ]))

@@ -1,5 +1,5 @@
 import server/scenarios { CommandResult, run_command, write_file }
-import ../fixtures { calibrated, cold, damaged_page, hourly, trip_bytes, voyage, warm }
+import ../fixtures { calibrated, cold, damaged_bytes, hourly, trip_bytes, voyage, warm }
 
 test "release answers for each container, in the list's order" with scenarios {
   list = """
@@ -167,7 +167,7 @@ test "only a container's latest trip in all the files is judged" with scenarios 
       trip_bytes(3, [(2, hourly([1], [cold, cold, warm, warm]))]),
       voyage(4, "TEST0000003", 0, [cold, warm, cold, cold]),
       voyage(5, "TEST0000004", 0, [cold, cold, cold, cold]),
-      damaged_page,
+      damaged_bytes,
       trip_bytes(6, [(32, calibrated(1, 1)), (32, hourly([1], [warm, warm]))]),
     ]))
 
@@ -232,7 +232,7 @@ test "a later unnamed trip in any file holds the container" with scenarios {
       voyage(3, "TEST0000003", 16, List.filled(4, cold)),
     ]))
 
-    write_file("b.fcl", damaged_page + voyage(4, "TEST0000001", 4, List.filled(4, warm))[128..])
+    write_file("b.fcl", damaged_bytes + voyage(4, "TEST0000001", 4, List.filled(4, warm))[128..])
     write_file("c.fcl", voyage(5, " ", 19, List.filled(4, warm)))
     stdout = """
       TEST0000001 HOLD: a.fcl trip 1, b.fcl has a later unnamed trip
@@ -283,7 +283,7 @@ test "one file that can't be read stops the whole shipment" with scenarios {
     write_file("b.fcl", voyage(1, "A", 0, [cold, cold, cold, cold]))
     expect run_command("release ship.txt b.fcl missing.fcl")
       == refusal(`"missing.fcl": no such file or folder`)
-    write_file("bad.fcl", each(damaged_page, List<u8>()))
+    write_file("bad.fcl", each(damaged_bytes, List<u8>()))
     expect run_command("release ship.txt b.fcl bad.fcl")
       == refusal("bad.fcl: this isn't a logger file, or all of it is damaged")
 

@@ -2,7 +2,7 @@ import server/scenarios {
   CommandResult, check_all_or_nothing, check_concurrent, main_host, read_file, read_file_bytes,
   run_command, write_file,
 }
-import ../fixtures { cold, damaged_page, hourly, trip_bytes, voyage, warm }
+import ../fixtures { cold, damaged_bytes, hourly, trip_bytes, voyage, warm }
 import ../pages { Label }
 
 // Of the sample's containers, this releases 2 and 5, has 3 wait and holds 4.
@@ -236,8 +236,8 @@ test "a file that differs is kept, even if it's a longer copy of the trip" with 
     write_file("a.fcl", newest + passing("B"))
     kept = each(
       newest + trip_bytes(3, [(6, :power_cut)]),
-      passing("A") + damaged_page,
-      newest + damaged_page,
+      passing("A") + damaged_bytes,
+      newest + damaged_bytes,
       List<u8>(),
     )
     write_file("papers/A.fcl", kept)
