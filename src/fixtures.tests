@@ -2,9 +2,11 @@
 import ./calibration { Calibration, CalibrationNumber, Gain }
 import ./packing { Reading }
 import ./pages { Block, Body, Header, IntervalSeconds, Label, Page, Probe, Record }
+import ./periods { Limits }
 
 pub const cold = 1040
 pub const warm = 1296
+pub const quick = Limits { probes: [1], max_temperature: 1.11, duration: 3h, max_gap: 1h }
 
 pub fn time_at(hour: Int) -> Moment { Moment.from_seconds(1_798_848_000) + 1h * hour }
 
@@ -59,3 +61,6 @@ pub fn trip_bytes(trip: u16, bodies: [(Int, Body)]) -> List<u8> {
 pub fn voyage(trip: u16, name: Label, hour: Int, readings: List<Reading>) -> List<u8> {
   trip_bytes(trip, [(hour, header(name)), (hour, calibrated(1, 1)), (hour, hourly([1], readings))])
 }
+
+// A trip 1 that's cold from hour 0 to hour 4, which is an hour more than `quick` needs.
+pub fn passing(name: Label = "A") -> List<u8> { voyage(1, name, 0, List.filled(5, cold)) }

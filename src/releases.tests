@@ -1,18 +1,14 @@
-import ./fixtures { calibrated, cold, damaged_bytes, hourly, trip_bytes, voyage, warm }
+import ./fixtures {
+  calibrated, cold, damaged_bytes, hourly, passing, quick, time_at, trip_bytes, voyage, warm,
+}
 import ./logger_files { LoggerFile }
-import ./periods { Limits }
 
-const quick = Limits { probes: [1], max_temperature: 1.11, duration: 3h, max_gap: 1h }
-
-fn time_at(hour: Int) -> Moment { Moment.from_seconds(1_798_848_000) + 1h * hour }
 fn waiting(from: Int) -> Standing { :waiting(Count { schedule: quick, from: time_at(from) }) }
 
 fn released(from: Int) -> Standing {
   count = Count { schedule: quick, from: time_at(from) }
   :released(Completion { count, time: time_at(from + 3) })
 }
-
-fn passing() -> List<u8> { voyage(1, "A", 0, [cold, cold, cold, cold, cold]) }
 
 // Container A's standing, and the file that it's from. The files are named "0", "1" and so on.
 fn outcome(files: [List<u8>], loaded: Moment = time_at(0)) -> (Text, Standing)? {

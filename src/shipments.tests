@@ -1,4 +1,5 @@
-const quick = Limits { probes: [1], max_temperature: 1.11, duration: 3h, max_gap: 1h }
+import ./fixtures { quick }
+
 const good_lines = "schedule quick 1 1.11 3h 1h\ncontainer A quick 1970-01-01T00:00:00Z\n"
 
 test "each container gets its own treatment's schedules, wherever they're listed" {

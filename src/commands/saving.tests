@@ -2,7 +2,7 @@ import server/scenarios {
   CommandResult, check_all_or_nothing, check_concurrent, main_host, read_file, read_file_bytes,
   run_command, write_file,
 }
-import ../fixtures { cold, damaged_bytes, hourly, trip_bytes, voyage, warm }
+import ../fixtures { cold, damaged_bytes, hourly, passing, trip_bytes, voyage, warm }
 import ../pages { Label }
 
 // Of the sample's containers, this releases 2 and 5, has 3 wait and holds 4.
@@ -22,10 +22,9 @@ const release_to_papers = "release ship.txt a.fcl --out-dir papers"
 const bad_name = "its name may have only ASCII letters, digits, - and _"
 
 fn file_count() -> Int { main_host().edit_disk(disk => disk.files.size) }
-fn passing(name: Label) -> List<u8> { voyage(3, name, 0, [cold, cold, cold, cold]) }
-fn two_more_rows() -> List<u8> { trip_bytes(3, [(4, hourly([1], [cold, cold]))]) }
+fn two_more_rows() -> List<u8> { trip_bytes(1, [(5, hourly([1], [cold, cold]))]) }
 
-// ship.txt lists these containers, and a.fcl has a trip 3 for each that releases it.
+// ship.txt lists these containers, and a.fcl has a trip 1 for each that releases it.
 fn with_released(names: [Label], scene: fn()) {
   with_list(quick_list(names), () => {
     write_file("a.fcl", names.flat_map(name => passing(name)))
@@ -115,7 +114,7 @@ test "a release that's refused makes no file or folder" with scenarios {
 test "the judged copy is saved, though its number is shared and another can't be" with scenarios {
   with_released(["../TEST1", "TEST0000002"], () => {
     longest = passing("TEST0000002") + two_more_rows()
-    write_file("a.fcl", voyage(1, "../TEST1", 0, [cold, cold, cold, cold]) + passing("TEST0000002"))
+    write_file("a.fcl", voyage(3, "../TEST1", 0, [cold, cold, cold, cold]) + passing("TEST0000002"))
     write_file(
       "b.fcl",
       passing("TEST0000003") + voyage(4, "TEST0000004", 0, [cold, cold, cold, cold]) + longest,
@@ -123,8 +122,8 @@ test "the judged copy is saved, though its number is shared and another can't be
     expect run_command("release ship.txt a.fcl b.fcl --out-dir papers") == CommandResult {
       exit_code: 2,
       stdout: """
-        ../TEST1 RELEASE: a.fcl trip 1, 1.11 C for 3h, cold from 2027-01-02T00:00:00Z, completed 2027-01-02T03:00:00Z
-        TEST0000002 RELEASE: b.fcl trip 3, 1.11 C for 3h, cold from 2027-01-02T00:00:00Z, completed 2027-01-02T03:00:00Z
+        ../TEST1 RELEASE: a.fcl trip 3, 1.11 C for 3h, cold from 2027-01-02T00:00:00Z, completed 2027-01-02T03:00:00Z
+        TEST0000002 RELEASE: b.fcl trip 1, 1.11 C for 3h, cold from 2027-01-02T00:00:00Z, completed 2027-01-02T03:00:00Z
         2 released, 0 waiting, 0 held
 
         """,
@@ -235,7 +234,7 @@ test "a file that differs is kept, even if it's a longer copy of the trip" with 
     newest = passing("A") + two_more_rows()
     write_file("a.fcl", newest + passing("B"))
     kept = each(
-      newest + trip_bytes(3, [(6, :power_cut)]),
+      newest + trip_bytes(1, [(7, :power_cut)]),
       passing("A") + damaged_bytes,
       newest + damaged_bytes,
       List<u8>(),
