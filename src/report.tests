@@ -130,15 +130,12 @@ test "a report has the model's periods and verdict, and explains each restart" (
 
   file = pages.decode_file(voyage.file)
   report = report_of(trips.split(file)[0], file)
-  lengths = model_lengths(voyage.chart)
+  expected = model_lines(voyage.chart)
+  expect report.filter(line => line.contains("cold")) == expected
+  expect report.last() == expected.last()
 
-  reported = report.filter(line => line.starts_with("cold from"))
-  expect reported.size == lengths.size
-  for index, line in reported { expect line.ends_with("({span(1h * lengths[index])})") }
-  expect report[report.size - 1].starts_with("QUALIFIES") == lengths.any(hours => hours >= 3)
-  expect report.filter(line => line.contains("cold")) == model_lines(voyage.chart)
-
-  expect report.count(line => line == "count restarted:") == max(lengths.size - 1, 0)
+  period_count = model_lengths(voyage.chart).size
+  expect report.count(line => line == "count restarted:") == max(period_count - 1, 0)
   for section in report.join("\n").split_text("count restarted:").list()[1..] {
     given = section.cut_text("\ncold from").0
     expect given.contains("gap of") or given.contains("warm") or given.contains("no calibration")
