@@ -12,13 +12,12 @@ const separators = ascii_set(" \t")
 const byte_order_mark = "\u{feff}"
 const sample_time = "2027-01-01T00:00:00Z"
 
-pub type Schedule = Limits
-
-// Any one of the schedules will do. They're its treatment's, in the list's order.
-pub data Container { name: Text, loaded: Moment, schedules: List<Schedule> }
+// A schedule is one set of limits, and any one will do. These are its treatment's, in the list's
+// order.
+pub data Container { name: Text, loaded: Moment, schedules: List<Limits> }
 
 type Entry =
-  | schedule(treatment: Text, Schedule)
+  | schedule(treatment: Text, Limits)
   | container(name: Text, treatment: Text, loaded: Moment)
 
 pub table Problem   | message: Str {
@@ -50,7 +49,7 @@ pub NoContainer is Shown {
 pub fn parse(list: [u8]) -> List<Container> {
   claim if succeeds { not result.is_empty() and have_different_names(result) }
 
-  var treatments = Map<Text, List<Schedule>>(), listed = List<(Int, Text, Text, Moment)>()
+  var treatments = Map<Text, List<Limits>>(), listed = List<(Int, Text, Text, Moment)>()
   for index, line in (list.strip_prefix(byte_order_mark) else list).lines() {
     number = index + 1
     entry = parse_line(line) catch problem { fail BadLine { number, problem } }
@@ -97,7 +96,7 @@ fn parse_line(line: [u8]) -> Entry? {
   }
 }
 
-fn parse_schedule(probe_list: Str, temperature: Str, length: Str, gap: Str) -> Schedule {
+fn parse_schedule(probe_list: Str, temperature: Str, length: Str, gap: Str) -> Limits {
   probes = ProbeList.read(probe_list)?.probes else fail Problem.bad_probes
   max_temperature = Celsius.read(temperature) else fail Problem.bad_temperature
   duration = parse_span(length) else fail Problem.bad_span

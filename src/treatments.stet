@@ -1,19 +1,18 @@
 // Finds how far a treatment has come, under whichever of its schedules ends first.
 must not panic
 
-import ./periods { is_cold, is_in_order, is_unbroken, qualifies }
+import ./periods { Limits, is_cold, is_in_order, is_unbroken, qualifies }
 import ./rows { Row }
-import ./shipments { Schedule }
 
 // A cold period under one schedule.
-pub data Count { schedule: Schedule, from: Moment }
+pub data Count { schedule: Limits, from: Moment }
 
 // This is in seconds since 1970, because a long duration can end beyond a Moment's range.
 pub fn Count.due_seconds(self) -> Int { @from.seconds() + @schedule.duration.seconds() }
 
 pub data Completion { count: Count, time: Moment }
 
-pub fn earliest_completed(rows: [Row], schedules: [Schedule]) -> Completion? {
+pub fn earliest_completed(rows: [Row], schedules: [Limits]) -> Completion? {
   proved require is_in_order(rows)
   claim if result is some(done) {
     schedules.has(done.count.schedule) and is_shown_by(done, rows)
@@ -44,7 +43,7 @@ pub fn earliest_completed(rows: [Row], schedules: [Schedule]) -> Completion? {
   found.min_by(done => done.time)
 }
 
-fn completed(rows: [Row], schedule: Schedule) -> Completion? {
+fn completed(rows: [Row], schedule: Limits) -> Completion? {
   proved require is_in_order(rows)
   claim if result is some(done) { done.count.schedule == schedule and is_shown_by(done, rows) }
   claim every first: Int, last: Int {
@@ -71,7 +70,7 @@ pub spec fn is_shown_by(done: Completion, rows: [Row]) -> Bool {
   }
 }
 
-pub fn earliest_due(rows: [Row], schedules: [Schedule]) -> Count? {
+pub fn earliest_due(rows: [Row], schedules: [Limits]) -> Count? {
   proved require is_in_order(rows)
   claim if result is some(count) { schedules.has(count.schedule) and is_running(count, rows) }
   claim if result is none and rows.last() is some(row) {
@@ -86,7 +85,7 @@ pub fn earliest_due(rows: [Row], schedules: [Schedule]) -> Count? {
   found.min_by(count => count.due_seconds())
 }
 
-fn running(rows: [Row], schedule: Schedule) -> Count? {
+fn running(rows: [Row], schedule: Limits) -> Count? {
   proved require is_in_order(rows)
   claim if result is some(count) { count.schedule == schedule and is_running(count, rows) }
   claim if result is none and rows.last() is some(row) { not is_cold(row, schedule) }
@@ -105,7 +104,7 @@ spec fn is_running(count: Count, rows: [Row]) -> Bool {
   }
 }
 
-fn assess(rows: [Row], schedule: Schedule) -> periods.Assessment {
+fn assess(rows: [Row], schedule: Limits) -> periods.Assessment {
   proved require is_in_order(rows)
 
   periods.assess(rows, schedule) catch _ { panic("the rows are in order") }

@@ -1,8 +1,7 @@
 import ./calibration { Celsius, Value }
-import ./periods { Limits }
 
-const strict: Schedule = Limits { probes: [1], max_temperature: 1, duration: 3h, max_gap: 2h }
-const mild: Schedule = Limits { ..strict, max_temperature: 2, duration: 5h }
+const strict = Limits { probes: [1], max_temperature: 1, duration: 3h, max_gap: 2h }
+const mild = Limits { ..strict, max_temperature: 2, duration: 5h }
 
 // A chart has a symbol for each hour: a digit for its degrees, or ? for no signal.
 fn rows_of(chart: Str) -> List<Row> {
@@ -18,12 +17,12 @@ fn rows_of(chart: Str) -> List<Row> {
 
 fn hour_of(time: Moment) -> Int { time.seconds() / 3600 }
 
-fn completion(chart: Str, schedules: [Schedule]) -> (Schedule, Int, Int)? {
+fn completion(chart: Str, schedules: [Limits]) -> (Limits, Int, Int)? {
   done = try earliest_completed(rows_of(chart), schedules)
   (done.count.schedule, hour_of(done.count.from), hour_of(done.time))
 }
 
-fn due(chart: Str, schedules: [Schedule]) -> (Schedule, Int, Int)? {
+fn due(chart: Str, schedules: [Limits]) -> (Limits, Int, Int)? {
   count = try earliest_due(rows_of(chart), schedules)
   (count.schedule, hour_of(count.from), count.due_seconds() / 3600)
 }
