@@ -135,20 +135,17 @@ pub spec fn is_in_order(rows: [Row]) -> Bool {
   }
 }
 
-// Rows that are out of order get no verdict, since their times can't show how long anything lasted.
 pub fn assess(rows: [Row], limits: Limits) -> Assessment {
-  claim succeeds == is_in_order(rows)
-  claim if succeeds and result.qualifying is some(period) {
-    qualifies(rows, period.first, period.last, limits)
-  }
+  proved require is_in_order(rows)
+  claim if result.qualifying is some(period) { qualifies(rows, period.first, period.last, limits) }
 
   // A container that stayed cold for long enough is never turned away.
-  claim if succeeds and result.qualifying is none {
+  claim if result.qualifying is none {
     every first: Int, last: Int { not qualifies(rows, first, last, limits) }
   }
 
   // No warm or uncalibrated row has a time within the period that goes on the paperwork.
-  claim if succeeds and result.qualifying is some(period) {
+  claim if result.qualifying is some(period) {
     every row in rows {
       if rows[period.first].time <= row.time <= rows[period.last].time {
         not is_warm(row, limits) and not is_uncalibrated(row, limits)
@@ -156,13 +153,12 @@ pub fn assess(rows: [Row], limits: Limits) -> Assessment {
     }
   }
 
-  claim if succeeds and result.qualifying is some(period) {
+  claim if result.qualifying is some(period) {
     is_first_at_full_length(period, rows, limits) and result.periods.has(period)
   }
 
-  claim if succeeds { are_periods_of(result.periods, rows, limits) }
+  claim are_periods_of(result.periods, rows, limits)
 
-  check_order(rows)
   periods = cold_periods(rows, limits)
   qualifying = periods.first_where(period => period.length(rows) >= limits.duration)
   Assessment { periods, qualifying }
@@ -174,6 +170,7 @@ pub fn Period.length(self, rows: [Row]) -> Duration {
   rows[@last].time - rows[@first].time
 }
 
+// Rows that are out of order get no verdict, since their times can't show how long anything lasted.
 pub fn check_order(rows: [Row]) {
   claim succeeds == is_in_order(rows)
 

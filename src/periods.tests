@@ -55,7 +55,8 @@ test "a required probe that isn't fitted is never cold" {
 
 test "repeated or reordered rows get no verdict" {
   rows = rows_of("ccccc")
-  expect assess(rows + [rows[each(0..5)]], limits) fails OutOfOrder { .. }
+  check_order(rows)
+  expect check_order(rows + [rows[each(0..5)]]) fails OutOfOrder { .. }
 }
 
 // Tries every stretch of the chart, the earliest and then the longest first.

@@ -52,7 +52,7 @@ fn completed(rows: [Row], schedule: Limits) -> Completion? {
     }
   }
 
-  period = try assess(rows, schedule).qualifying
+  period = try periods.assess(rows, schedule).qualifying
   from = rows[period.first].time
   row = try rows.first_where(row => {
     row.time - from >= schedule.duration and schedule.judge_row(row) == :cold
@@ -90,7 +90,7 @@ fn running(rows: [Row], schedule: Limits) -> Count? {
   claim if result is some(count) { count.schedule == schedule and is_running(count, rows) }
   claim if result is none and rows.last() is some(row) { not is_cold(row, schedule) }
 
-  period = try assess(rows, schedule).periods.last()
+  period = try periods.assess(rows, schedule).periods.last()
   if period.last == rows.size - 1 {
     Count { schedule, from: rows[period.first].time }
   } else {
@@ -102,10 +102,4 @@ spec fn is_running(count: Count, rows: [Row]) -> Bool {
   any first in 0..rows.size {
     is_unbroken(rows, first, rows.size - 1, count.schedule) and rows[first].time == count.from
   }
-}
-
-fn assess(rows: [Row], schedule: Limits) -> periods.Assessment {
-  proved require is_in_order(rows)
-
-  periods.assess(rows, schedule) catch _ { panic("the rows are in order") }
 }

@@ -47,6 +47,7 @@ fn check(file: LoggerFile, options: CheckOptions) -> Bool {
   prove trip_for(file.bytes, options.trip) == trip
   rows.check_calibration_numbers(trip_pages)
   trip_rows = rows.calibrate(trip_pages)
+  periods.check_order(trip_rows)
   prove rows_of(file.bytes, trip) == trip_rows
   prove options.as_limits() == limits
   assessment = periods.assess(trip_rows, limits)
