@@ -110,35 +110,23 @@ fn probe_faults(stretch: [Row], probe: Probe, limits: Limits) -> List<Reason> {
   claim has_every_fault(result, stretch, probe, limits)
   claim every fault in result { shows_in_rows(fault, stretch, limits) }
 
-  var faults = List<Reason>()
   warm = readings_where(
     stretch,
     probe,
     value => value is :celsius(_) and limits.judge_value(value) == :warm,
   )
-  if warm is some(found) { faults.push(:too_warm(found, peak(stretch, probe))) }
-  prove every fault in faults { shows_in_rows(fault, stretch, limits) }
-  if readings_where(stretch, probe, value => value is :above_scale) is some(found) {
-    prove sums_up(found, :above_scale(found), stretch, limits)
-    faults.push(:above_scale(found))
-  }
+  faults = [
+    warm.map(found => Reason.too_warm(found, peak(stretch, probe))),
+    readings_of(stretch, probe, :above_scale).map(found => Reason.above_scale(found)),
+    readings_of(stretch, probe, :no_signal).map(found => Reason.no_signal(found)),
+    readings_of(stretch, probe, :uncalibrated).map(found => Reason.uncalibrated(found)),
+    readings_of(stretch, probe, :not_fitted).map(found => Reason.not_fitted(found)),
+  ]
+  faults.filter_map(fault => fault)
+}
 
-  if readings_where(stretch, probe, value => value is :no_signal) is some(found) {
-    prove sums_up(found, :no_signal(found), stretch, limits)
-    faults.push(:no_signal(found))
-  }
-
-  if readings_where(stretch, probe, value => value is :uncalibrated) is some(found) {
-    prove sums_up(found, :uncalibrated(found), stretch, limits)
-    faults.push(:uncalibrated(found))
-  }
-
-  if readings_where(stretch, probe, value => value is :not_fitted) is some(found) {
-    prove sums_up(found, :not_fitted(found), stretch, limits)
-    faults.push(:not_fitted(found))
-  }
-
-  faults
+fn readings_of(stretch: [Row], probe: Probe, wanted: Value) -> Readings? {
+  readings_where(stretch, probe, value => value == wanted)
 }
 
 fn readings_where(stretch: [Row], probe: Probe, matches: fn(Value) -> Bool) -> Readings? {
