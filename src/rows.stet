@@ -2,7 +2,6 @@
 must not panic
 
 import ./calibration { Calibration, Value, value_of }
-import ./layout
 import ./pages { Block, Page, Probe, max_probes }
 
 // Every probe's value at one time. `page` is the position of the row's block within its trip.
