@@ -110,23 +110,32 @@ fn probe_faults(stretch: [Row], probe: Probe, limits: Limits) -> List<Reason> {
   claim has_every_fault(result, stretch, probe, limits)
   claim every fault in result { shows_in_rows(fault, stretch, limits) }
 
+  var faults = List<Reason>()
   warm = readings_where(
     stretch,
     probe,
     value => value is :celsius(_) and limits.judge_value(value) == :warm,
   )
-  faults = [
-    warm.map(found => Reason.too_warm(found, peak(stretch, probe))),
-    readings_of(stretch, probe, :above_scale).map(found => Reason.above_scale(found)),
-    readings_of(stretch, probe, :no_signal).map(found => Reason.no_signal(found)),
-    readings_of(stretch, probe, :uncalibrated).map(found => Reason.uncalibrated(found)),
-    readings_of(stretch, probe, :not_fitted).map(found => Reason.not_fitted(found)),
-  ]
-  faults.filter_map(fault => fault)
+  if warm is some(found) { faults.push(:too_warm(found, peak(stretch, probe))) }
+  prove every fault in faults { shows_in_rows(fault, stretch, limits) }
+  add_if_read(edit faults, stretch, probe, :above_scale, found => :above_scale(found))
+  add_if_read(edit faults, stretch, probe, :no_signal, found => :no_signal(found))
+  add_if_read(edit faults, stretch, probe, :uncalibrated, found => :uncalibrated(found))
+  add_if_read(edit faults, stretch, probe, :not_fitted, found => :not_fitted(found))
+  faults
 }
 
-fn readings_of(stretch: [Row], probe: Probe, wanted: Value) -> Readings? {
-  readings_where(stretch, probe, value => value == wanted)
+// Adds one fault for all the rows in which the probe had this value, if there are any. It's inline
+// because comparing with a constant is faster, which shows on a trip with many restarts.
+inline fn add_if_read(
+  edit faults: List<Reason>,
+  stretch: [Row],
+  probe: Probe,
+  faulty: Value,
+  as_fault: fn(Readings) -> Reason,
+) {
+  found = readings_where(stretch, probe, value => value == faulty) else return
+  faults.push(as_fault(found))
 }
 
 fn readings_where(stretch: [Row], probe: Probe, matches: fn(Value) -> Bool) -> Readings? {
