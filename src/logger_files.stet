@@ -12,6 +12,8 @@ pub type LoggerFile {
   claim @pages == pages.decode_file(@bytes) and @trips == trips.split(@pages)
 
 pub fn LoggerFile.new(take bytes: List<u8>) -> LoggerFile {
+  claim result.bytes == bytes
+
   decoded = pages.decode_file(bytes)
   found = trips.split(decoded)
   LoggerFile { bytes, pages: decoded, trips: found }
