@@ -20,7 +20,8 @@ pub type Hold =
 
 pub type Standing = released(Completion) | waiting(Count) | held(Hold)
 
-// `judged` is the copy of the container's latest trip that the standing is based on.
+// `judged` is the copy of the container's latest trip that the standing is based on. It's none
+// only if the container is held for having no trip.
 pub data Decision { judged: Recording?, standing: Standing }
 
 pub type Status = released | waiting | held
@@ -125,7 +126,7 @@ pub fn progress(recorded: [Row], container: Container) -> Standing? {
   :waiting(try treatments.earliest_due(counted, container.schedules))
 }
 
-// The terms of those claims.
+// What decisions are checked against, which is written apart from the code that makes them.
 
 pub spec fn rows_from(trip: [u8]) -> [Row] { rows.calibrate(pages.decode_file(trip)) }
 
@@ -142,9 +143,9 @@ spec fn follows_from(standing: Standing, trip: [u8], container: Container) -> Bo
   }
 }
 
-spec fn is_longest_copy(judged: Recording, downloads: Downloads, container: Str) -> Bool {
-  is_latest(judged, downloads, container) and every other in downloads.recordings {
-    if is_latest(other, downloads, container) { other.bytes.size <= judged.bytes.size }
+spec fn is_longest_copy(judged: Recording, downloads: Downloads, name: Str) -> Bool {
+  is_latest(judged, downloads, name) and every other in downloads.recordings {
+    if is_latest(other, downloads, name) { other.bytes.size <= judged.bytes.size }
   }
 }
 
