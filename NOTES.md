@@ -33,22 +33,28 @@
 ### Files and options
 - A file with no intact page is refused. Lesser damage is shown, and doesn't change the exit code of `trips`, `decode` or `extract`.
 - A trip number that two trips in a file share can't be chosen with `--trip`.
-- Rows are out of time order if they repeat a time or go back in time.
-- If a trip gets no verdict, `check` says why on standard error, and prints nothing else. The trip can be listed, decoded and extracted, and the file's other trips get their verdicts.
+- If a trip gets no verdict, `check` says why on standard error, and prints and saves nothing. The trip can be listed, decoded and extracted, and the file's other trips get their verdicts.
 - No limit has a default. A repeated limit, a repeated probe or a temperature finer than a hundredth is refused.
 - `check --out` extracts the trip whether or not it qualifies. If that file can't be made, no verdict is printed. If the report then can't be written, the file stays.
+- `-h` or `--help` checks nothing, and exits with 0.
+- If output is lost, `check` and `release` exit with 2. `trips` and `decode` exit with 101, or quietly with 141 if their reader stops early.
 
 ### A shipment's list
 - A `#` line may be indented, but a comment can't follow other words. A byte-order mark is ignored, and only comments may hold bytes that aren't UTF-8.
 - A loading time has just the form `2027-01-01T00:00:00Z`, with no offset or fraction. A row at exactly that time counts.
+- A list needs a container, and can't have one twice under any spelling. A schedule whose gap isn't shorter than its duration is a mistake, even if no container uses it.
 - Only one mistake is reported: the first malformed line, or else the first container that's repeated or has an unknown treatment. Skipped lines are numbered too.
 
 ### The answer from `release`
 - A trip's bytes include its damaged pages, so copies that are damaged differently differ. So do those whose headers spell the container differently. One that's only cut short doesn't.
+- Ties go to the schedule that's listed first, and to the longest copy that's given first. `FILE has a later unnamed trip` names the first such file.
+- The answer and a saved file's name spell a container as the list does. Other commands show the header's spelling.
 - `release` doesn't look at today's date. A container waits if its trip's last intact row is cold, however long ago that was, and even if damaged pages follow.
 - A line feed in a file's name is printed as `\n`, to keep rule 10.
 - A due time after the year 9999 has a five-digit year.
 
 ### Saving with `--out-dir`
-- A file that counts as a saved trip may be a link, but not one that leads out of the folder.
-- The folder isn't made if every released container has a name that can't be saved.
+- Trips are saved before the answer is printed. The folder, and any above it, is made only for a released container whose name can be saved.
+- A trip can't be saved if its container's name has anything but ASCII letters, digits, `-` and `_`, or a file that doesn't count as saved has its name. The reason goes to standard error.
+- A saved trip stays, even if there's a longer download, or its container now waits or is held. Whether it counts as saved goes by today's list.
+- A saved trip may be a link, but not one that leads out of the folder. A list or a logger file that's named through such a link is refused, with exit code 2, so use its real path.
